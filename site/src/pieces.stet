@@ -1,0 +1,60 @@
+// Tanks, lids, and what it takes for one to fit the other.
+import json { Json }
+
+pub type Millimeters = Decimal(1)
+
+// The upper limit catches a missed decimal point, as in 4505 for 450.5.
+pub type Diameter = Millimeters where 0.1 <= it <= 1999.9
+pub type Gap = Millimeters where 0.0 <= it <= 99.9
+pub type ChalkNumber = Int where 0 <= it <= 9999
+
+pub table Kind | label: Str | plural: Str | size_label: Str {
+  tank         | "Tank"     | "tanks"     | "Opening"
+  lid          | "Lid"      | "lids"      | "Size"
+}
+
+pub table Color | label: Str {
+  black         | "Black"
+  green         | "Green"
+  blue          | "Blue"
+  beige         | "Beige"
+  gray          | "Gray"
+  white         | "White"
+}
+
+// A tank or a lid. A tank's size is that of its opening.
+pub data Piece { number: ChalkNumber, color: Color, size: Diameter }
+
+pub data Pair { tank: Piece, lid: Piece }
+
+// The gaps that are allowed, with both ends included.
+pub data Clearance { tightest: Gap, loosest: Gap } where tightest <= loosest
+
+pub Kind is Json
+pub Pair is Json
+pub Clearance is Json
+
+pub const usual_clearance = Clearance { tightest: 0.5, loosest: 3.0 }
+
+pub fn Pair.piece(self, kind: Kind) -> Piece {
+  match kind {
+    :tank => @tank
+    :lid => @lid
+  }
+}
+
+// A lid seats inside the opening, so the gap is negative if the lid is too big.
+pub fn Pair.gap(self) -> Millimeters { @tank.size - @lid.size }
+
+pub fn Pair.fits(self, clearance: Clearance) -> Bool {
+  @tank.color == @lid.color and clearance.tightest <= @gap() <= clearance.loosest
+}
+
+// Whether no two pairs name the same tank or the same lid.
+pub fn share_nothing(pairs: [Pair]) -> Bool {
+  every i, a in pairs {
+    every j, b in pairs {
+      i == j or (a.tank.number != b.tank.number and a.lid.number != b.lid.number)
+    }
+  }
+}
