@@ -1,0 +1,58 @@
+import random
+import ./helpers { all_plans, black, grade, numbers, tenths }
+import ./pieces { Diameter, usual_clearance }
+
+// The tanks and the lids are each numbered from 1.
+fn candidates_for(openings: [Diameter], lids: [Diameter]) -> List<Pair> {
+  var pairs = List<Pair>()
+  for i, opening in openings {
+    for j, size in lids {
+      pairs.push(Pair { tank: black(i + 1, opening), lid: black(j + 1, size) })
+    }
+  }
+
+  pairs.filter(pair => pair.fits(usual_clearance))
+}
+
+expect choose([], []).is_empty()
+
+test "a tank gives up its snuggest lid if that makes one more pair" {
+  expect numbers(choose(candidates_for([450.0, 452.0], [449.5, 447.0]), [])) == [(1, 2), (2, 1)]
+}
+
+test "two middling fits are chosen over a snug one and a sloppy one" {
+  expect numbers(choose(candidates_for([450.0, 451.0], [449.5, 448.0]), [])) == [(1, 2), (2, 1)]
+}
+
+test "a lid that two tanks could use goes to the one that it fits better" {
+  expect numbers(choose(candidates_for([452.0, 450.0], [449.5]), [])) == [(2, 1)]
+}
+
+test "of two lids that are alike, a tank keeps the one that it had" {
+  had = each(0, 1)
+  candidates = candidates_for([450.0], [449.0, 449.0])
+  expect choose(candidates, [candidates[had]]) == [candidates[had]]
+}
+
+test "no other choice is better, with ties and with pairs ruled out" (seed: u32) {
+  var rng = random.new(seed)
+  for step in [1, 1, 5, 10] {
+    openings = List.filled_by(2 + rng.below(5), _ => tenths(4500 + rng.below(30 / step) * step))
+    lids = List.filled_by(2 + rng.below(5), _ => tenths(4480 + rng.below(30 / step) * step))
+    candidates = candidates_for(openings, lids).filter(_ => rng.below(4) > 0)
+    plans = all_plans(candidates)
+    previous = plans[rng.below(plans.size)]
+
+    chosen = choose(candidates, previous)
+    expect plans.has(chosen)
+    best = plans.map(plan => (grade(plan), plan.count(pair => not previous.has(pair)))).min()
+    expect best == some((grade(chosen), chosen.count(pair => not previous.has(pair))))
+  }
+}
+
+test "a hundred tanks of one color each get the lid that was made for them" {
+  openings = List.filled_by(100, i => tenths(4500 + i * 37 % 100))
+  lids = List.filled_by(100, i => tenths(4485 + i))
+  chosen = choose(candidates_for(openings, lids), [])
+  expect chosen.size == 100 and chosen.all(pair => pair.gap() == 1.5)
+}
