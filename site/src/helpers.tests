@@ -1,4 +1,5 @@
 import ./pieces { ChalkNumber, Diameter, Millimeters, Pair, Piece }
+import ./stock { Stock }
 
 pub fn black(number: ChalkNumber, size: Diameter) -> Piece { Piece { number, color: :black, size } }
 pub fn green(number: ChalkNumber, size: Diameter) -> Piece { Piece { number, color: :green, size } }
@@ -26,4 +27,12 @@ pub fn all_plans(candidates: [Pair]) -> List<List<Pair>> {
   }
 
   plans
+}
+
+// Black tanks and lids, each numbered from 1.
+pub fn stock_of(openings: [Diameter], lids: [Diameter]) -> Stock {
+  var stock = Stock()
+  for i, size in openings { stock.add(:tank, black(i + 1, size)) }
+  for i, size in lids { stock.add(:lid, black(i + 1, size)) }
+  stock
 }

@@ -43,6 +43,13 @@ pub fn Pair.piece(self, kind: Kind) -> Piece {
   }
 }
 
+pub fn Pair.with_piece(self, kind: Kind, piece: Piece) -> Pair {
+  match kind {
+    :tank => Pair { ..self, tank: piece }
+    :lid => Pair { ..self, lid: piece }
+  }
+}
+
 // A lid seats inside the opening, so the gap is negative if the lid is too big.
 pub fn Pair.gap(self) -> Millimeters { @tank.size - @lid.size }
 
@@ -52,9 +59,9 @@ pub fn Pair.fits(self, clearance: Clearance) -> Bool {
 
 // Whether no two pairs name the same tank or the same lid.
 pub fn share_nothing(pairs: [Pair]) -> Bool {
-  every i, a in pairs {
-    every j, b in pairs {
-      i == j or (a.tank.number != b.tank.number and a.lid.number != b.lid.number)
+  every j in 0..pairs.size {
+    every i in 0..j {
+      pairs[i].tank.number != pairs[j].tank.number and pairs[i].lid.number != pairs[j].lid.number
     }
   }
 }

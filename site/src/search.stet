@@ -67,8 +67,8 @@ fn Search.join(edit self, newcomer: Size) {
   // A chain that reaches a free lid adds a pair, which is worth any cost.
   var next = to_free_lid?.last
   if next is none {
-    cheapest = chains.filter_map(chain => chain).min_by(chain => chain.cost)
-    next = cheapest?.last
+    to_leftovers = chains.filter_map(chain => chain)
+    next = to_leftovers.min_by(chain => chain.cost)?.last
   }
 
   // The swaps are made from the end of the chain, back to the newcomer.

@@ -1,0 +1,115 @@
+// The facts that the yard hand has given: what he measured, what he allows, and what he has tried.
+import json { Json }
+import ./pieces { ChalkNumber, Clearance, Kind, Pair, Piece, share_nothing, usual_clearance }
+
+pub type Refusal = number_taken | is_fitted | out_of_date
+
+pub type Stock {
+  pub readonly tanks: List<Piece> = [],
+  pub readonly lids: List<Piece> = [],
+  pub readonly clearance: Clearance = usual_clearance,
+  pub readonly fitted: List<Pair> = [],
+  pub readonly rejected: List<Pair> = [],
+}
+  // A chalked number names just one tank, or one lid.
+  // allow(slow-guard): each piece is entered by hand, so there are a few hundred at most.
+  claim have_own_numbers(@tanks) and have_own_numbers(@lids)
+  // The fitted pairs are made of pieces in the yard, and no piece is in two of them.
+  claim every pair in @fitted { @tanks.has(pair.tank) and @lids.has(pair.lid) }
+  claim share_nothing(@fitted)
+
+pub Stock is Json
+
+fn have_own_numbers(pieces: [Piece]) -> Bool {
+  every j in 0..pieces.size {
+    every i in 0..j { pieces[i].number != pieces[j].number }
+  }
+}
+
+pub fn Stock.new() -> Stock { Stock {} }
+
+pub fn Stock.pieces(self, kind: Kind) -> [Piece] {
+  match kind {
+    :tank => @tanks
+    :lid => @lids
+  }
+}
+
+pub fn Stock.has_number(self, kind: Kind, number: ChalkNumber) -> Bool {
+  @pieces(kind).any(piece => piece.number == number)
+}
+
+pub fn Stock.is_fitted(self, kind: Kind, piece: Piece) -> Bool {
+  @fitted.any(pair => pair.piece(kind).number == piece.number)
+}
+
+// Whether this pair may be suggested.
+pub fn Stock.allows(self, pair: Pair) -> Bool {
+  pair.fits(@clearance)
+    and @tanks.has(pair.tank)
+    and @lids.has(pair.lid)
+    and not @is_fitted(:tank, pair.tank)
+    and not @is_fitted(:lid, pair.lid)
+    and not @rejected.has(pair)
+}
+
+pub fn Stock.add(edit self, kind: Kind, piece: Piece) {
+  if @has_number(kind, piece.number) { fail Refusal.number_taken }
+  match kind {
+    :tank => @tanks.push(piece)
+    :lid => @lids.push(piece)
+  }
+}
+
+// The piece's rejections are kept, so they still hold if it's entered again just as it was.
+pub fn Stock.remove(edit self, kind: Kind, piece: Piece) {
+  if not @pieces(kind).has(piece) { fail Refusal.out_of_date }
+  if @is_fitted(kind, piece) { fail Refusal.is_fitted }
+  match kind {
+    :tank => @tanks.retain(tank => tank != piece)
+    :lid => @lids.retain(lid => lid != piece)
+  }
+}
+
+// A corrected piece is still the same lump of plastic, so it takes its rejections with it.
+pub fn Stock.correct(edit self, kind: Kind, was: Piece, now: Piece) {
+  claim if succeeds {
+    every pair in old @rejected {
+      if pair.piece(kind) == was { @rejected.has(pair.with_piece(kind, now)) }
+    }
+  }
+
+  if now.number != was.number and @has_number(kind, now.number) { fail Refusal.number_taken }
+  @remove(kind, was)
+  @add(kind, now)
+  for pair in @rejected.filter(it => it.piece(kind) == was) { @reject(pair.with_piece(kind, now)) }
+}
+
+pub fn Stock.set_clearance(edit self, clearance: Clearance) { @clearance = clearance }
+
+pub fn Stock.confirm(edit self, pair: Pair) {
+  proved require @allows(pair)
+
+  @fitted.push(pair)
+}
+
+pub fn Stock.reject(edit self, pair: Pair) {
+  if not @rejected.has(pair) { @rejected.push(pair) }
+}
+
+pub fn Stock.take_apart(edit self, pair: Pair) {
+  if not @fitted.has(pair) { fail Refusal.out_of_date }
+  @fitted.retain(other => other != pair)
+}
+
+// The fitted pairs leave the yard, which frees their numbers for new pieces.
+pub fn Stock.ship(edit self) {
+  self = Stock {
+    tanks: @tanks.filter(tank => not @is_fitted(:tank, tank)),
+    lids: @lids.filter(lid => not @is_fitted(:lid, lid)),
+    clearance: @clearance,
+    rejected: @rejected.filter(
+      it => not @is_fitted(:tank, it.tank) and not @is_fitted(:lid, it.lid)
+    ),
+  }
+}

@@ -1,0 +1,49 @@
+import ./helpers { black, green, stock_of }
+
+const first = Pair { tank: black(1, 450.0), lid: black(1, 449.0) }
+const second = Pair { tank: black(2, 451.0), lid: black(2, 448.5) }
+
+fn two_of_each() -> Stock { stock_of([450.0, 451.0], [449.0, 448.5]) }
+
+test "a number can't be used twice, even in another color" {
+  var stock = two_of_each()
+  expect stock.add(:tank, green(2, 600.0)) fails Refusal.number_taken
+  expect stock.correct(:lid, first.lid, black(2, 449.0)) fails Refusal.number_taken
+  expect stock == two_of_each()
+}
+
+test "a fitted piece can't be changed, removed or offered until its pair is taken apart" {
+  var stock = two_of_each()
+  stock.confirm(first)
+  expect stock.remove(:tank, first.tank) fails Refusal.is_fitted
+  expect stock.correct(:lid, first.lid, green(1, 449.0)) fails Refusal.is_fitted
+  expect not stock.allows(Pair { tank: second.tank, lid: first.lid })
+  stock.take_apart(first)
+  expect stock == two_of_each()
+}
+
+test "a rejection follows a piece that's renumbered and measured again" {
+  var stock = two_of_each()
+  stock.reject(first)
+  stock.correct(:lid, first.lid, black(7, 448.8))
+  expect not stock.allows(Pair { tank: first.tank, lid: black(7, 448.8) })
+  expect stock.allows(Pair { tank: second.tank, lid: black(7, 448.8) })
+}
+
+test "a rejection holds for a piece that's entered again, but not for another with its number" {
+  var stock = two_of_each()
+  stock.reject(first)
+  stock.remove(:lid, first.lid)
+  lid = each(first.lid, black(1, 448.0))
+  stock.add(:lid, lid)
+  expect stock.allows(Pair { tank: first.tank, lid }) == (lid != first.lid)
+}
+
+test "shipping takes the fitted pairs, and keeps the rest with their rejections" {
+  var stock = two_of_each()
+  stock.reject(second)
+  stock.reject(Pair { tank: first.tank, lid: second.lid })
+  stock.confirm(first)
+  stock.ship()
+  expect stock == Stock { tanks: [second.tank], lids: [second.lid], rejected: [second] }
+}
