@@ -1,0 +1,83 @@
+// The search proposes a plan, and the proved checks here decide whether it's used.
+import ./pieces { ChalkNumber, Kind, Pair, share_nothing }
+import ./search
+import ./stock { Stock }
+
+// A piece, by its kind and its number.
+data Mark { kind: Kind, number: ChalkNumber }
+
+pub fn is_plan(stock: Stock, pairs: [Pair]) -> Bool {
+  share_nothing(pairs) and pairs.all(pair => stock.allows(pair))
+}
+
+// Pairs up the pieces that aren't fitted yet, in the order of the tanks' numbers.
+pub fn best_plan(stock: Stock, previous: [Pair]) -> List<Pair> {
+  claim is_plan(stock, result)
+
+  // No plan has more pairs. This is checked on every call, since the search itself isn't proved.
+  claim every other: List<Pair> {
+    if is_plan(stock, other) { other.size <= result.size }
+  }
+
+  allowed = candidates(stock)
+  plan = search.choose(allowed, previous).sorted_by(pair => pair.tank.number)
+  scarce = scarce_pieces(allowed, plan)
+  if not is_plan(stock, plan) { panic("the search broke a rule") }
+  if not allowed.all(pair => scarce.has(mark_for(pair, scarce))) {
+    panic("the search missed a pair")
+  }
+
+  prove every other: List<Pair> {
+    if is_plan(stock, other) { other.size <= plan.size }
+  } by {
+    each_takes_a_scarce_piece(other, scarce)
+  }
+
+  plan
+}
+
+fn candidates(stock: Stock) -> List<Pair> {
+  claim every pair: Pair { result.has(pair) == stock.allows(pair) }
+
+  stock.tanks.flat_map(
+    tank => stock.lids.map(lid => Pair { tank, lid }).filter(pair => stock.allows(pair))
+  )
+}
+
+// Picks one piece from each of the plan's pairs. If no plan is larger, then every allowed pair has
+// one of these pieces in it, which is König's theorem.
+fn scarce_pieces(allowed: [Pair], plan: [Pair]) -> List<Mark> {
+  claim result.size == plan.size
+
+  wanted = lids_in_demand(allowed, plan)
+  plan.map(pair => mark(pair, if wanted.has(pair.lid.number) { :lid } else { :tank }))
+}
+
+// The lids that a leftover tank could take, and those that their tanks could then take, and so on.
+fn lids_in_demand(allowed: [Pair], plan: [Pair]) -> Set<ChalkNumber> {
+  lid_of_tank = Map.of(plan, pair => (pair.tank.number, pair.lid.number))
+  var wanted = Set<ChalkNumber>()
+  loop {
+    found = wanted.size
+    for pair in allowed {
+      if lid_of_tank.get(pair.tank.number) is some(own) and not wanted.has(own) { continue }
+      wanted.add(pair.lid.number)
+    }
+
+    if wanted.size == found { return wanted }
+  }
+}
+
+fn mark(pair: Pair, kind: Kind) -> Mark { Mark { kind, number: pair.piece(kind).number } }
+
+// The pair's tank if that's scarce, and otherwise its lid.
+fn mark_for(pair: Pair, scarce: [Mark]) -> Mark {
+  mark(pair, if scarce.has(mark(pair, :tank)) { :tank } else { :lid })
+}
+
+proof fn each_takes_a_scarce_piece(pairs: [Pair], scarce: [Mark]) {
+  require share_nothing(pairs) and every pair in pairs { scarce.has(mark_for(pair, scarce)) }
+  claim pairs.size <= scarce.size
+
+  pigeonhole(pairs, pair => mark_for(pair, scarce), scarce)
+}
