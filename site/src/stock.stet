@@ -16,6 +16,7 @@ pub type Stock {
   claim have_own_numbers(@tanks) and have_own_numbers(@lids)
   // The fitted pairs are made of pieces in the yard, and no piece is in two of them.
   claim every pair in @fitted { @tanks.has(pair.tank) and @lids.has(pair.lid) }
+  // allow(slow-guard): each piece is entered by hand, so there are a few hundred at most.
   claim share_nothing(@fitted)
 
 pub Stock is Json

@@ -1,0 +1,125 @@
+// The stock together with its suggested pairs. Every change to either goes through `Yard.apply`.
+import json { Json }
+import ./pieces { ChalkNumber, Clearance, Kind, Pair, Piece, share_nothing }
+import ./plan { best_plan, is_plan }
+import ./stock { Refusal, Stock }
+
+pub type Change =
+  | add(Kind, Piece)
+  | correct(kind: Kind, was: Piece, now: Piece)
+  | remove(Kind, Piece)
+  | set_clearance(Clearance)
+  | confirm(Pair)
+  | reject(Pair)
+  | take_apart(Pair)
+  | ship
+  | clear
+
+pub type Yard {
+  pub readonly stock: Stock,
+  pub readonly suggested: List<Pair> = [],
+
+  // The number of the tank that he has worked his way up to.
+  place: ChalkNumber = 0,
+}
+  // allow(slow-guard): each piece is entered by hand, so there are a few hundred at most.
+  claim is_plan(@stock, @suggested)
+  claim every method except [apply] { @stock == old @stock and @suggested == old @suggested }
+
+pub Change is Json
+pub Yard is Json
+
+// What must never happen, in words that don't lean on the functions which prevent it.
+pub proof fn does_no_harm(yard: Yard) {
+  spec promised = yard.stock.fitted + yard.suggested
+  spec clearance = yard.stock.clearance
+
+  // No lid is promised to two tanks, and no tank is promised two lids.
+  claim every i, a in promised {
+    every j, b in promised {
+      i == j or (a.lid.number != b.lid.number and a.tank.number != b.tank.number)
+    }
+  }
+
+  // A suggested pair is of pieces that are in the yard, just as they were entered.
+  claim every pair in yard.suggested {
+    yard.stock.tanks.has(pair.tank) and yard.stock.lids.has(pair.lid)
+  }
+
+  // It never mixes colors, falls outside the clearance, or is one that he has rejected.
+  claim every pair in yard.suggested { pair.tank.color == pair.lid.color }
+  claim every pair in yard.suggested {
+    pair.lid.size + clearance.tightest <= pair.tank.size <= pair.lid.size + clearance.loosest
+  }
+
+  claim every pair in yard.stock.rejected { not yard.suggested.has(pair) }
+}
+
+pub fn Yard.new() -> Yard { Yard { stock: Stock() } }
+
+pub fn Yard.matched(take stock: Stock) -> Yard { Yard { suggested: best_plan(stock, []), stock } }
+
+pub fn Yard.apply(edit self, change: Change) {
+  claim if fails { self == old self }
+
+  // His answer is recorded just if the pair was on offer.
+  claim if change is :confirm(pair) {
+    succeeds == (old @suggested).has(pair) and (fails or @stock.fitted.has(pair))
+  }
+
+  claim if change is :reject(pair) {
+    succeeds == (old @suggested).has(pair) and (fails or @stock.rejected.has(pair))
+  }
+
+  // A confirmed pair stays put, until he takes it apart, ships it or starts another yard.
+  claim every pair in old @stock.fitted {
+    @stock.fitted.has(pair) or change == :take_apart(pair) or change is :ship | :clear
+  }
+
+  // A rejection is remembered, until he ships its tank or its lid, or starts another yard.
+  claim every pair in old @stock.rejected {
+    @stock.rejected.has(pair)
+      or change is :clear
+      or (change is :ship and any gone in old @stock.fitted {
+        gone.tank.number == pair.tank.number or gone.lid.number == pair.lid.number
+      })
+  }
+
+  var stock = copy @stock, place = @place
+  match change {
+    :add(kind, piece) => stock.add(kind, piece)
+    :correct(kind, was, now) => stock.correct(kind, was, now)
+    :remove(kind, piece) => stock.remove(kind, piece)
+    :set_clearance(clearance) => stock.set_clearance(clearance)
+    :confirm(pair) | :reject(pair) => {
+      if not @suggested.has(pair) { fail Refusal.out_of_date }
+      if change is :confirm(_) { stock.confirm(pair) } else { stock.reject(pair) }
+      place = pair.tank.number
+    }
+    :take_apart(pair) => stock.take_apart(pair)
+    :ship => stock.ship()
+    :clear => (stock, place) = (Stock(), 0)
+  }
+
+  self = Yard { suggested: best_plan(stock, @suggested), stock, place }
+}
+
+// The pair to try now. After the highest tank, it goes round to any that were skipped.
+pub fn Yard.instruction(self) -> Pair? {
+  claim (result is none) == @suggested.is_empty()
+  claim if result is some(pair) { @suggested.has(pair) }
+
+  @suggested.get(@position())
+}
+
+// Moves on to the next pair, without an answer for this one.
+pub fn Yard.skip(edit self) {
+  if @suggested.is_empty() { return }
+  @go_to(@suggested[(@position() + 1) % @suggested.size].tank.number)
+}
+
+pub fn Yard.go_to(edit self, tank: ChalkNumber) { @place = tank }
+
+fn Yard.position(self) -> Size {
+  @suggested.find_where(pair => pair.tank.number >= @place) else 0
+}
