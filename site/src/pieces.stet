@@ -30,6 +30,13 @@ pub data Pair { tank: Piece, lid: Piece }
 // The gaps that are allowed, with both ends included.
 pub data Clearance { tightest: Gap, loosest: Gap } where tightest <= loosest
 
+// A saved yard repeats each piece for every step of Undo, so the names are short.
+pub Piece is Json {
+  number as "n"
+  color as "c"
+  size as "s"
+}
+
 pub Kind is Json
 pub Pair is Json
 pub Clearance is Json

@@ -4,6 +4,7 @@ import ./pieces { ChalkNumber, Clearance, Kind, Pair, Piece, share_nothing, usua
 
 pub type Refusal = number_taken | is_fitted | out_of_date
 
+// allow(slow-guard): each piece is entered by hand, so there are a few hundred at most.
 pub type Stock {
   pub readonly tanks: List<Piece> = [],
   pub readonly lids: List<Piece> = [],
@@ -11,16 +12,14 @@ pub type Stock {
   pub readonly fitted: List<Pair> = [],
   pub readonly rejected: List<Pair> = [],
 }
-  // A chalked number names just one tank, or one lid.
-  // allow(slow-guard): each piece is entered by hand, so there are a few hundred at most.
   claim have_own_numbers(@tanks) and have_own_numbers(@lids)
   // The fitted pairs are made of pieces in the yard, and no piece is in two of them.
   claim every pair in @fitted { @tanks.has(pair.tank) and @lids.has(pair.lid) }
-  // allow(slow-guard): each piece is entered by hand, so there are a few hundred at most.
   claim share_nothing(@fitted)
 
 pub Stock is Json
 
+// A chalked number names just one tank, or one lid.
 fn have_own_numbers(pieces: [Piece]) -> Bool {
   every j in 0..pieces.size {
     every i in 0..j { pieces[i].number != pieces[j].number }

@@ -22,7 +22,6 @@ pub type Yard {
   // The number of the tank that he has worked his way up to.
   place: ChalkNumber = 0,
 }
-  // allow(slow-guard): each piece is entered by hand, so there are a few hundred at most.
   claim is_plan(@stock, @suggested)
   claim every method except [apply] { @stock == old @stock and @suggested == old @suggested }
 

@@ -1,0 +1,54 @@
+// The yard and its recent past. They're saved together, so that Undo still works after a reload.
+import json { Json }
+import ./pieces { ChalkNumber }
+import ./yard { Change, Yard }
+
+// Each step is a whole yard, and a browser has room for only a few megabytes.
+const max_steps = 50
+
+pub data Step { change: Change, before: Yard }
+
+pub type Logbook { pub readonly yard: Yard, pub readonly steps: List<Step> = [] }
+
+pub Logbook is Json
+
+pub fn Logbook.new() -> Logbook { Logbook { yard: Yard() } }
+
+pub fn Logbook.apply(edit self, change: Change) {
+  claim if fails { self == old self } else { @steps.last() == Step { change, before: old @yard } }
+
+  // The earlier steps are kept, apart from the oldest of a full book.
+  claim if succeeds {
+    @steps[..@steps.size - 1] == (old @steps)[if old @steps.size < 50 { 0 } else { 1 }..]
+  }
+
+  before = copy @yard
+  @yard.apply(change)
+  if @steps.size >= max_steps { _ = @steps.remove(0) }
+  @steps.push(Step { change, before })
+}
+
+// Returns the change that it took back.
+pub fn Logbook.undo(edit self) -> Change? {
+  claim match (old @steps).last() {
+    some(step) => @yard == step.before and @steps + [step] == old @steps and result == step.change
+    none => self == old self and result is none
+  }
+
+  Step { change, before } = try @steps.pop()
+  @yard = before
+  change
+}
+
+// Moving between instructions changes no pairing, so it isn't a step to undo.
+pub fn Logbook.skip(edit self) { @yard.skip() }
+pub fn Logbook.go_to(edit self, tank: ChalkNumber) { @yard.go_to(tank) }
+
+// Undoing any change, such as a rejection, brings back the very same yard and pairings.
+pub fn undo_is_exact(take book: Logbook, change: Change) -> Bool {
+  claim if succeeds { result }
+
+  before = copy book.yard
+  book.apply(change)
+  book.undo() == change and book.yard == before
+}
