@@ -2,6 +2,7 @@
 import json { Json }
 import ./pieces { ChalkNumber, Clearance, Kind, Pair, Piece, share_nothing }
 import ./plan { best_plan, is_plan }
+import ./sample { sample_stock }
 import ./stock { Refusal, Stock }
 
 pub type Change =
@@ -14,6 +15,7 @@ pub type Change =
   | take_apart(Pair)
   | ship
   | clear
+  | load_sample
 
 pub type Yard {
   pub readonly stock: Stock,
@@ -72,13 +74,15 @@ pub fn Yard.apply(edit self, change: Change) {
 
   // A confirmed pair stays put, until he takes it apart, ships it or starts another yard.
   claim every pair in old @stock.fitted {
-    @stock.fitted.has(pair) or change == :take_apart(pair) or change is :ship | :clear
+    @stock.fitted.has(pair)
+      or change == :take_apart(pair)
+      or change is :ship | :clear | :load_sample
   }
 
   // A rejection is remembered, until he ships its tank or its lid, or starts another yard.
   claim every pair in old @stock.rejected {
     @stock.rejected.has(pair)
-      or change is :clear
+      or change is :clear | :load_sample
       or (change is :ship and any gone in old @stock.fitted {
         gone.tank.number == pair.tank.number or gone.lid.number == pair.lid.number
       })
@@ -98,10 +102,18 @@ pub fn Yard.apply(edit self, change: Change) {
     :take_apart(pair) => stock.take_apart(pair)
     :ship => stock.ship()
     :clear => (stock, place) = (Stock(), 0)
+    :load_sample => (stock, place) = (sample_stock(), 0)
   }
 
   self = Yard { suggested: best_plan(stock, @suggested), stock, place }
 }
+
+// The fitted or suggested pair that this piece is in.
+pub fn Yard.pair_of(self, kind: Kind, piece: Piece) -> Pair? {
+  @pairs().first_where(pair => pair.piece(kind) == piece)
+}
+
+pub fn Yard.pairs(self) -> List<Pair> { @stock.fitted + @suggested }
 
 // The pair to try now. After the highest tank, it goes round to any that were skipped.
 pub fn Yard.instruction(self) -> Pair? {
