@@ -4,7 +4,6 @@ import ./pieces { ChalkNumber, Clearance, Kind, Pair, Piece, share_nothing, usua
 
 pub type Refusal = number_taken | is_fitted | out_of_date
 
-// allow(slow-guard): each piece is entered by hand, so there are a few hundred at most.
 pub type Stock {
   pub readonly tanks: List<Piece> = [],
   pub readonly lids: List<Piece> = [],
@@ -12,7 +11,7 @@ pub type Stock {
   pub readonly fitted: List<Pair> = [],
   pub readonly rejected: List<Pair> = [],
 }
-  claim have_own_numbers(@tanks) and have_own_numbers(@lids)
+  claim have_own_numbers(@tanks) and have_own_numbers(@lids)  // allow(slow-guard): typed by hand
   // The fitted pairs are made of pieces in the yard, and no piece is in two of them.
   claim every pair in @fitted { @tanks.has(pair.tank) and @lids.has(pair.lid) }
   claim share_nothing(@fitted)

@@ -1,0 +1,2 @@
+.lineup { display: flex; justify-content: center; gap: 0.6vw; width: 100% }
+.lineup div { flex: 0 1 min(9rem, 18vh); min-width: 0 }

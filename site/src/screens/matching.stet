@@ -1,0 +1,96 @@
+// One instruction at a time, with the two answers to it.
+import icons { Icon }
+import ../parts/drawings { LidDrawing, TankDrawing }
+import ../parts/gauge { Gauge }
+import ../pieces { Pair, Piece }
+import ../workday
+import ./idle { Idle }
+
+table Verdict | label: Str {
+  fits        | "Fits"
+  misfits     | "Doesn't Fit"
+}
+
+data Answer { pair: Pair, verdict: Verdict }
+
+pub view Matching() {
+  var answered: Answer? = none
+
+  // The answer is saved at once, but its pair stays up for a moment. Otherwise a glove that landed
+  // twice would answer for the next pair too.
+  action answer(pair: Pair, verdict: Verdict) {
+    skip if running
+
+    workday.apply_or_say_why(if verdict == :fits { :confirm(pair) } else { :reject(pair) })
+    @answered = Answer { pair, verdict }
+    await sleep(700ms)
+    @answered = none
+  }
+
+  if (@answered?.pair else workday.yard.instruction()) is some(pair) {
+    <section class="matching">
+      <div class="top">
+        <Progress/>
+        <button
+          disabled={workday.yard.suggested.size < 2 or answer.running}
+          on.click={workday.skip()}
+        >
+          "Skip"<Icon name={icons.skip_forward}/>
+        </button>
+      </div>
+      <Instruction pair={pair} verdict={@answered?.verdict}/>
+      <Gauge gap={pair.gap()} clearance={workday.yard.stock.clearance}/>
+      <div class="answers">
+        <button class="misfits" on.click={answer(pair, :misfits)}>
+          <Icon name={icons.x}/>{Verdict.misfits.label}
+        </button>
+        <button class="fits" on.click={answer(pair, :fits)}>
+          <Icon name={icons.check}/>{Verdict.fits.label}
+        </button>
+      </div>
+    </section>
+  } else {
+    <Idle/>
+  }
+}
+
+view Progress() {
+  fitted = workday.yard.stock.fitted.size
+  total = workday.yard.pairs().size
+
+  <label class="progress">
+    <span>"{fitted} of {total} fitted"</span>
+    <progress max={total} value={fitted}></progress>
+  </label>
+}
+
+view Instruction(pair: Pair, verdict: Verdict?) {
+  digits = "{max(pair.lid.number, pair.tank.number)}".size
+
+  <div
+    class="instruction digits-{digits}"
+    class.answered={verdict is not none}
+    aria-live="polite"
+    aria-atomic="true"
+  >
+    <Half words="Put {pair.lid.color.name} lid" piece={pair.lid}>
+      <LidDrawing color={pair.lid.color}/>
+    </Half>
+    <span class="arrow"><Icon name={icons.arrow_right}/></span>
+    <Half words="on {pair.tank.color.name} tank" piece={pair.tank}>
+      <TankDrawing color={pair.tank.color} has_lid={verdict == :fits}/>
+    </Half>
+    if verdict is some(given) { <p class="stamp {given.name}">"{given.label}!"</p> }
+  </div>
+}
+
+view Half(words: Str, piece: Piece, children: view()) {
+  <div class="half">
+    <p class="words">{words}</p>
+    <div class="piece">
+      <div class="picture">children()</div>
+      <p class="chalk">"{piece.number}"</p>
+    </div>
+    <p class="measured">"{piece.size} mm"</p>
+  </div>
+}

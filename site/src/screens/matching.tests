@@ -1,0 +1,63 @@
+import test_tabs { css, open_tab, wait }
+import ../steps { instruction, news, open_sample, press }
+
+with test_tabs
+
+test "an instruction gives both pieces, their sizes and the gap" {
+  tab = open_sample()
+  expect instruction(tab) == "Put green lid 24 on green tank 1"
+  expect tab.texts(css(".measured")) == ["453.6 mm", "455.0 mm"]
+  expect tab.texts(css(".gauge strong, .gauge span")) == ["Gap 1.4 mm", "Snug 0.5", "3.0 Loose"]
+  expect tab.attribute(css(".needle"), "style")?.contains("36%") == true
+  expect tab.is_visible("0 of 13 fitted")
+
+  press(tab, "Fits")
+  expect instruction(tab) == "Put black lid 26 on black tank 2"
+  expect tab.is_visible("1 of 13 fitted") and news(tab) == "Lid 24 fits tank 1."
+}
+
+test "Doesn't Fit offers another lid, and Undo brings the first back even after a reload" {
+  tab = open_sample()
+  press(tab, "Doesn't Fit")
+  tab.reload()
+  expect instruction(tab) == "Put green lid 28 on green tank 1"
+  expect news(tab) == "Lid 24 doesn't fit tank 1."
+  press(tab, "Undo")
+  expect instruction(tab) == "Put green lid 24 on green tank 1"
+  expect news(tab) == "Undone: Lid 24 doesn't fit tank 1."
+}
+
+test "he's told when a tank runs out of lids" {
+  tab = open_sample()
+  for _ in 0..2 { press(tab, "Doesn't Fit") }
+  expect news(tab) == "Lid 28 doesn't fit tank 1. Tank 1 is now left over."
+  expect tab.is_visible("0 of 12 fitted")
+}
+
+test "a glove that lands twice gives one answer, or takes back one" {
+  tab = open_sample()
+  tab.click("Fits")
+  wait(200ms)
+  press(tab, each("Fits", "Doesn't Fit"))
+  expect instruction(tab) == "Put black lid 26 on black tank 2"
+  tab.double_click("Undo")
+  expect instruction(tab) == "Put green lid 24 on green tank 1"
+}
+
+test "a skipped pair comes back last, and then the yard is finished" {
+  tab = open_sample()
+  tab.click("Skip")
+  for _ in 0..12 { press(tab, "Fits") }
+  expect instruction(tab) == "Put green lid 24 on green tank 1" and tab.is_disabled("Skip")
+  press(tab, "Fits")
+  expect tab.texts(css("h1")) == ["13 tanks ready to go"]
+}
+
+test "two tabs work on the same yard" {
+  (first, second) = (open_sample(), open_tab("/"))
+  first.click("Fits")
+  press(second, "Fits")
+  expect first.is_visible("2 of 13 fitted") and second.is_visible("2 of 13 fitted")
+  press(first, "Undo")
+  expect instruction(second) == "Put black lid 26 on black tank 2"
+}

@@ -1,0 +1,38 @@
+// The sentences that the page builds from the yard's facts.
+import ./leftovers { leftovers }
+import ./logbook { Step }
+import ./pieces { Clearance }
+import ./yard { Change, Yard }
+
+pub const out_of_date = "The yard was changed in another tab. Please look again."
+
+pub fn change(made: Change) -> Text {
+  match made {
+    :add(kind, piece) => "Added {piece.color.name} {kind.name} {piece.number}, {piece.size} mm."
+    :correct(kind, was, _) => "Changed {kind.name} {was.number}."
+    :remove(kind, piece) => "Removed {kind.name} {piece.number}."
+    :set_clearance(allowed) => "Set the clearance to {clearance(allowed)}."
+    :confirm(pair) => "Lid {pair.lid.number} fits tank {pair.tank.number}."
+    :reject(pair) => "Lid {pair.lid.number} doesn't fit tank {pair.tank.number}."
+    :take_apart(pair) => "Took lid {pair.lid.number} off tank {pair.tank.number}."
+    :ship => "Shipped the fitted pairs."
+    :clear => "Started an empty yard."
+    :load_sample => "Opened the sample yard."
+  }
+}
+
+// A rejection may cost some other tank its lid, so this names any tank that it has left over.
+pub fn step(last: Step, now: Yard) -> Text {
+  var text = change(last.change)
+  if last.change is :reject(_) {
+    for tank in leftovers(now, :tank) {
+      if last.before.pair_of(:tank, tank) is not none {
+        text.add(" Tank {tank.number} is now left over.")
+      }
+    }
+  }
+
+  text
+}
+
+pub fn clearance(allowed: Clearance) -> Text { "{allowed.tightest}–{allowed.loosest} mm" }
