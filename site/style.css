@@ -68,3 +68,30 @@ button.danger { background: var(--pale-bad) }
 .notice p { max-width: 42rem; font-size: clamp(1.2rem, 3.2vmin, 1.6rem) }
 .notice .row { justify-content: center; gap: 1rem }
 .notice button { min-height: 5.5rem; padding: 0 2rem; font-size: 1.5rem }
+
+/* A screen with the number pad on one side. */
+.beside-pad { display: grid; grid-template-columns: minmax(0, 1fr); gap: 1.5rem }
+
+@media (min-width: 56rem) {
+  .beside-pad { flex: 1; grid-template: minmax(0, 1fr) / minmax(0, 10fr) minmax(0, 11fr); min-height: 31rem }
+}
+
+[role="tablist"] {
+  flex: none;
+  display: grid;
+  grid-template-columns: repeat(6, 1fr);
+  gap: 0.35rem;
+  width: auto;
+  margin: 0;
+  padding: 0.4rem 0.5rem;
+  border-bottom: 2px solid var(--line);
+  background: var(--shade);
+}
+
+[role="tab"] { flex-direction: column; justify-content: center; gap: 0; margin: 0; padding: 0; border-color: transparent; background: none; box-shadow: none }
+[role="tab"][aria-selected="true"] { border-color: var(--ink); background: var(--paper) }
+
+@media (max-width: 45rem) {
+  :root { --glove: 3.25rem }
+  [role="tablist"] { grid-template-columns: repeat(3, 1fr); gap: 0 }
+}

@@ -1,6 +1,18 @@
 .page { display: flex; flex-direction: column; height: 100dvh; background: var(--ground) }
 
-main { flex: 1; display: flex; flex-direction: column; min-height: 0; padding: 1.25rem; overflow-y: auto }
+.title { font-size: clamp(1.15rem, 2.3vw, 1.45rem); font-weight: 800; line-height: 1.15 }
+.figure { color: var(--soft-ink); font-size: 1rem; line-height: 1.15 }
+
+main { flex: 1; display: flex; min-height: 0 }
+
+.screen {
+  flex: 1;
+  display: flex;
+  flex-direction: column;
+  margin: 0;
+  padding: 1rem max(1.25rem, 50vw - 42rem) 1.25rem;
+  overflow-y: auto;
+}
 
 footer {
   display: flex;

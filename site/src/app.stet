@@ -1,11 +1,32 @@
 import icons { Icon }
+import widgets/tabs
 import widgets/toasts
+import ./screens/entry { Entry }
 import ./screens/matching { Matching }
-import ./workday
+import ./workday { Screen }
 
 view Page() {
   <div class="page light">
-    <main><Matching/></main>
+    <tabs.Tabs
+      id="screens"
+      aria-label="Screens"
+      items={Screen.all}
+      selected={workday.screen}
+      on.select={workday.show(value)}
+    >
+      view label(screen) {
+        <span class="title">{screen.label}</span><span class="figure">{figure(screen)}</span>
+      }
+    </tabs.Tabs>
+    <main>
+      <tabs.Panel id="screens" class="screen" key={workday.screen}>
+        match workday.screen {
+          :tanks => <Entry kind={:tank}/>
+          :lids => <Entry kind={:lid}/>
+          :matching => <Matching/>
+        }
+      </tabs.Panel>
+    </main>
     <footer>
       <button disabled={not workday.can_undo} on.click={workday.undo()}>
         <Icon name={icons.undo_2}/>"Undo"
@@ -14,4 +35,14 @@ view Page() {
     </footer>
     <toasts.ToastList/>
   </div>
+}
+
+// What's written under a tab's title.
+fn figure(screen: Screen) -> Text {
+  yard = workday.yard
+  match screen {
+    :tanks => "{yard.stock.tanks.size}"
+    :lids => "{yard.stock.lids.size}"
+    :matching => "{yard.suggested.size} to try"
+  }
 }

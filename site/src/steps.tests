@@ -3,7 +3,7 @@ import test_tabs { BrowserTab, css, open_tab, wait }
 
 pub fn open_sample() -> BrowserTab {
   tab = open_tab("/")
-  tab.click("Try the sample yard")
+  press(tab, "Try the sample yard")
   tab
 }
 
@@ -15,3 +15,21 @@ pub fn press(tab: BrowserTab, button: Str) {
 
 pub fn instruction(tab: BrowserTab) -> Text { tab.texts(css(".words, .chalk")).join(" ") }
 pub fn news(tab: BrowserTab) -> Text { tab.texts(css(".news")).join("") }
+
+pub fn go_to(tab: BrowserTab, screen: Str) {
+  tab.click(css("[role=tab] .title", text: screen))
+  wait(1s)
+}
+
+// Presses the number pad's keys, in a dialog if one is open.
+pub fn key_in(tab: BrowserTab, keys: Str) {
+  pad = if tab.count(css("dialog")) > 0 { "dialog .pad" } else { ".pad" }
+  for key in keys.chars { tab.click(css("{pad} button", text: "{key}")) }
+  tab.click(css("{pad} .go"))
+  wait(1s)
+}
+
+pub fn enter(tab: BrowserTab, first: Str, second: Str) {
+  key_in(tab, first)
+  key_in(tab, second)
+}

@@ -5,6 +5,17 @@ import ./logbook { Logbook }
 import ./wording
 import ./yard { Change }
 
+// A glove often lands twice, so where it matters, a second press within this time is ignored.
+pub const glove_bounce = 300ms
+
+pub table Screen | label: Str {
+  tanks          | "Tanks"
+  lids           | "Lids"
+  matching       | "Match"
+}
+
+pub var screen = Screen.matching
+
 live saved = storage.slot("yard", Logbook(), area: :unsent, on.outside_change: @undone = none)
 
 // The change that Undo has just taken back.
@@ -21,6 +32,8 @@ pub live news = if @undone is some(change) {
   ""
 }
 
+pub fn show(next: Screen) { @screen = next }
+
 pub fn apply(change: Change) {
   @saved.change(it => it.apply(change))
   @undone = none
@@ -35,9 +48,7 @@ pub action undo() {
   skip if running
 
   @undone = @saved.change(it => it.undo())
-
-  // A glove often lands twice, and that mustn't take back two changes.
-  await sleep(300ms)
+  await sleep(glove_bounce)
 }
 
 pub fn skip() { @saved.change(it => it.skip()) }

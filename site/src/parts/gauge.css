@@ -1,5 +1,5 @@
 .gauge { display: flex; flex-wrap: wrap; align-items: center; justify-content: center; gap: 0.25rem 1rem }
-strong { font-size: 1.6rem; font-weight: 800; flex-basis: 100%; text-align: center }
+strong { font-size: 1.6rem; font-weight: 800; margin-inline: 1rem; text-align: center }
 span { color: var(--soft-ink); font-size: 1.1rem; font-weight: 600 }
 
 .track {
@@ -12,3 +12,7 @@ span { color: var(--soft-ink); font-size: 1.1rem; font-weight: 600 }
 }
 
 .needle { position: absolute; inset-block: -0.55rem; width: 0.5rem; border-radius: 1rem; background: var(--ink); translate: -50% }
+
+@media (max-width: 45rem) {
+  strong { flex-basis: 100% }
+}

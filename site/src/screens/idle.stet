@@ -1,13 +1,20 @@
 // What the Match screen says when there's no pair to try.
 import ../parts/drawings { TankDrawing }
-import ../pieces { Color }
+import ../pieces { Color, Kind }
 import ../workday
 
 const most_drawn = 16
 
 pub view Idle() {
+  stock = workday.yard.stock
+  missing = Kind.all.filter(kind => stock.pieces(kind).is_empty())
+
   <section class="notice">
-    if workday.yard.stock.fitted.is_empty() { <Welcome/> } else { <Finished/> }
+    match missing {
+      [] => if stock.fitted.is_empty() { <NothingFits/> } else { <Finished/> }
+      [kind] => <Missing kind={kind}/>
+      else => <Welcome/>
+    }
   </section>
 }
 
@@ -21,7 +28,19 @@ view Welcome() {
     <button class="primary" on.click={workday.apply_or_say_why(:load_sample)}>
       "Try the sample yard"
     </button>
+    <button on.click={workday.show(:tanks)}>"Enter my tanks"</button>
   </div>
+}
+
+view Missing(kind: Kind) {
+  <h1>"There are no {kind.plural} yet"</h1>
+  <button class="primary" on.click={workday.show(if kind == :tank { :tanks } else { :lids })}>
+    "Enter {kind.plural}"
+  </button>
+}
+
+view NothingFits() {
+  <h1>"There are no pairs to try"</h1>
 }
 
 view Finished() {

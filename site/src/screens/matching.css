@@ -2,10 +2,11 @@
 
 .top { display: flex; align-items: center; gap: 1.5rem }
 .progress { flex: 1; gap: 0.25rem; font-size: 1.25rem; font-weight: 700 }
-progress { width: 100%; height: 0.9rem }
+progress { width: 100%; height: 1.1rem; border: 2px solid var(--ink); border-radius: 1rem; background: var(--paper); overflow: hidden }
+progress::-webkit-progress-bar { background: none }
 
 .instruction {
-  --chalk: min(25cqw, 68cqh);
+  --chalk: min(23cqw, 68cqh);
   position: relative;
   flex: 1;
   display: flex;
@@ -21,7 +22,7 @@ progress { width: 100%; height: 0.9rem }
 .words { font-size: min(5.4cqw, 16cqh); font-weight: 800; line-height: 1.1; letter-spacing: -0.02em }
 .piece { display: flex; align-items: center; justify-content: center; gap: 1.5cqw }
 .picture { flex: none; width: calc(var(--chalk) * 0.56) }
-.chalk { font-size: var(--chalk); font-weight: 900; line-height: 1; letter-spacing: -0.05em }
+.chalk { font-size: var(--chalk); font-weight: 900; line-height: 1 }
 .measured { color: var(--soft-ink); font-size: 1.5rem; font-weight: 700; line-height: 1.1 }
 .arrow { display: flex; font-size: 5cqmax }
 

@@ -1,0 +1,68 @@
+// What's typed on the number pad, and how it's read. Each form has two numbers.
+import ./pieces { ChalkNumber, Color, Diameter, Millimeters, Piece }
+
+// This is enough for the largest size, 1999.9.
+pub const max_characters = 6
+
+pub type Field = first | second
+pub type Key = digit(Int) | point | backspace | clear
+
+pub data Typed { first: Text = "", second: Text = "" }
+
+pub data Mistake { field: Field, message: Text }
+
+pub fn Typed.press(edit self, field: Field, key: Key) {
+  edit text = if field == :first { @first } else { @second }
+  has_room = text.size < max_characters
+  match key {
+    :digit(digit) => if has_room { text.add("{digit}") }
+    :point => if has_room and not text.has('.') {
+      text.add(if text.is_empty() { "0." } else { "." })
+    }
+    :backspace => text = text.first_bytes(max(text.size - 1, 0))
+    :clear => text.clear()
+  }
+}
+
+// A field that's left blank keeps the value that it shows.
+pub fn Typed.or_else(self, shown: Typed) -> Typed {
+  Typed {
+    first: if @first.is_blank() { shown.first } else { @first },
+    second: if @second.is_blank() { shown.second } else { @second },
+  }
+}
+
+pub fn read_piece(typed: Typed, color: Color) -> Piece {
+  Piece { number: read_number(typed.first), color, size: read_size(typed.second) }
+}
+
+pub fn read_number(text: Str) -> ChalkNumber {
+  if text.trim().parse_digits(10) is some(digits) and ChalkNumber.of(digits) is some(number) {
+    return number
+  }
+
+  fail Mistake { field: :first, message: "Enter the chalked number, up to 9999." }
+}
+
+fn read_size(text: Str) -> Diameter {
+  size = read_millimeters(text, :second)
+  if size <= 0.0 {
+    fail Mistake { field: :second, message: "The size has to be more than 0." }
+  }
+
+  Diameter.of(size)
+    else fail Mistake { field: :second, message: "That's too big. Did you miss the point?" }
+}
+
+fn read_millimeters(text: Str, field: Field) -> Millimeters {
+  spelled = text.trim().replace(",", ".")
+  Millimeters.read(spelled.strip_suffix(".") else spelled)
+    else fail Mistake { field, message: "Enter millimeters, to the nearest tenth." }
+}
+
+// Pieces tend to be chalked in order, so this is the first free number after the latest one.
+pub fn next_number(pieces: [Piece]) -> ChalkNumber? {
+  var number = Int(pieces.last()?.number else 0) + 1
+  while pieces.any(piece => piece.number == number) { number += 1 }
+  ChalkNumber.of(number)
+}

@@ -1,0 +1,33 @@
+import ./helpers { black }
+
+fn after(keys: [Key]) -> Text {
+  var typed = Typed {}
+  for key in keys { typed.press(:second, key) }
+  typed.second
+}
+
+expect after([:digit(4), :point, :point, :digit(5)]) == "4.5"
+expect after([:point, :digit(5)]) == "0.5"
+expect after([:backspace, :digit(4), :digit(5), :backspace]) == "4"
+expect after([:digit(4), :digit(5), :clear]) == ""
+expect after(List.filled(9, Key.digit(1))) == "111111"
+
+test "a size can be spelled in several ways" {
+  second = each("450", "450.", "450.0", " 450,0 ", "0450", "450.00")
+  expect read_piece(Typed { first: "07", second }, :black) == black(7, 450.0)
+}
+
+test "a mistake names the field that it's in" {
+  first = each("", "1.5", "-1", "10000", "x")
+  expect read_piece(Typed { first, second: "450" }, :black) fails Mistake { field: :first, .. }
+  second = each("", ".", "0", "-450", "450.55", "2000", "4505", "x")
+  expect read_piece(Typed { first: "1", second }, :black) fails Mistake { field: :second, .. }
+}
+
+test "any piece reads back as it's shown" (piece: Piece) {
+  expect read_piece(Typed { first: "{piece.number}", second: "{piece.size}" }, piece.color) == piece
+}
+
+expect next_number([]) == 1
+expect next_number([black(8, 450.0), black(20, 450.0), black(7, 450.0)]) == 9
+expect next_number([black(9999, 450.0)]) is none
