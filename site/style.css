@@ -95,3 +95,21 @@ button.danger { background: var(--pale-bad) }
   :root { --glove: 3.25rem }
   [role="tablist"] { grid-template-columns: repeat(3, 1fr); gap: 0 }
 }
+
+/* A heading, and then its buttons. */
+.heading { display: flex; flex-wrap: wrap; align-items: center; gap: 0.75rem }
+.heading > :first-child { flex: 1 1 auto }
+
+dialog { width: min(36rem, 100vw - 1rem); max-width: none; max-height: calc(100dvh - 1rem); padding: 1.25rem; border: 2px solid var(--ink); background: var(--ground) }
+dialog h2 { font-size: 1.6rem }
+
+.yard-table { align-self: start; width: 100%; margin: 0; padding: 0; max-height: 60dvh; border: 2px solid var(--line); border-radius: var(--radius); background: var(--paper); --row-background: var(--paper) }
+.yard-table table { font-size: 1.2rem }
+.yard-table :is(th, td) { padding: 0.3rem 0.6rem 0.4rem }
+.yard-table strong { font-size: 1.6rem; font-weight: 800 }
+.yard-table th button { min-width: 0; min-height: 2.75rem; margin: 0; padding: 0; border: 0; background: none; box-shadow: none; font-size: 1.05rem }
+button.square { padding: 0 }
+
+@media (min-width: 56rem) {
+  .beside-pad .yard-table { max-height: 100% }
+}

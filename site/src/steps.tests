@@ -33,3 +33,10 @@ pub fn enter(tab: BrowserTab, first: Str, second: Str) {
   key_in(tab, first)
   key_in(tab, second)
 }
+
+// Each row of the table, as the words in its cells.
+pub fn rows(tab: BrowserTab) -> List<Text> {
+  tab.texts(css("tbody :is(th, td):not(:empty)"))
+    .chunks(tab.count(css("thead th")))
+    .map(cells => Text(cells.join(" ").trim()))
+}

@@ -1,7 +1,7 @@
 // The sentences that the page builds from the yard's facts.
 import ./leftovers { leftovers }
 import ./logbook { Step }
-import ./pieces { Clearance }
+import ./pieces { Clearance, Kind, Piece }
 import ./yard { Change, Yard }
 
 pub const out_of_date = "The yard was changed in another tab. Please look again."
@@ -36,3 +36,9 @@ pub fn step(last: Step, now: Yard) -> Text {
 }
 
 pub fn clearance(allowed: Clearance) -> Text { "{allowed.tightest}–{allowed.loosest} mm" }
+
+pub fn partner(yard: Yard, kind: Kind, piece: Piece) -> Text {
+  pair = yard.pair_of(kind, piece) else return "None"
+  name = if kind == :tank { "Lid {pair.lid.number}" } else { "Tank {pair.tank.number}" }
+  if yard.stock.fitted.has(pair) { "{name} ✓" } else { name }
+}

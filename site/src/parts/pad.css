@@ -16,6 +16,7 @@ input {
   text-align: center;
 }
 
+input:placeholder-shown { caret-color: transparent }
 input::placeholder { color: #6b706d }
 .current input { border-color: var(--ink); outline: 3px solid var(--ink); outline-offset: -3px; background: #fff4c7 }
 

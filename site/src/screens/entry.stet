@@ -1,14 +1,57 @@
 // The screen for entering tanks, and the one for lids.
+import widgets/dialog
 import ../parts/pad { Draft }
 import ../parts/piece_form { PieceForm }
-import ../pieces { Color, Kind }
+import ../parts/piece_table { PieceTable }
+import ../pieces { Color, Kind, Piece }
+import ../workday
 
 // These outlast the screen, so a look at another tab doesn't lose a half-typed piece.
 var drafts = Kind.all.map(_ => Draft {})
 var colors = Kind.all.map(_ => Color.black)
 
 pub view Entry(kind: Kind) {
+  var changing: Piece? = none
+
   <section class="beside-pad">
     <PieceForm kind={kind} draft={edit @drafts[Int(kind)]} color={edit @colors[Int(kind)]}/>
+    <PieceTable kind={kind} on.change={@changing = value}/>
   </section>
+  if @changing is some(piece) {
+    <Correction kind={kind} piece={piece} on.close={@changing = none}/>
+  }
+}
+
+view Correction(kind: Kind, piece: Piece, on.close) {
+  var draft = Draft {}
+  var color = piece.color
+
+  fn remove() {
+    workday.apply_or_say_why(:remove(kind, piece))
+    on.close()
+  }
+
+  // A sleeve that brushes the page mustn't close this, so it's the kind that needs an answer.
+  <dialog.AlertDialog aria-label="{kind.label} {piece.number}" on.close={on.close()}>
+    is_fitted = workday.yard.stock.is_fitted(kind, piece)
+    <div class="heading">
+      <h2>"{kind.label} {piece.number}"</h2>
+      <button class="danger" disabled={is_fitted} on.click={remove()}>"Remove"</button>
+      <button on.click={on.close()}>"Close"</button>
+    </div>
+    if is_fitted and workday.yard.pair_of(kind, piece) is some(pair) {
+      <p>
+        "Lid {pair.lid.number} is fitted to tank {pair.tank.number}. Take them apart to change either one."
+      </p>
+      <button on.click={workday.apply_or_say_why(:take_apart(pair))}>"Take apart"</button>
+    } else {
+      <PieceForm
+        kind={kind}
+        draft={edit @draft}
+        color={edit @color}
+        was={piece}
+        on.saved={on.close()}
+      />
+    }
+  </dialog.AlertDialog>
 }

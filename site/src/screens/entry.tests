@@ -1,5 +1,5 @@
 import test_tabs { BrowserTab, css, open_tab }
-import ../steps { enter, go_to, instruction, key_in, news, press }
+import ../steps { enter, go_to, instruction, key_in, news, open_sample, press, rows }
 
 with test_tabs
 
@@ -63,4 +63,53 @@ test "a keyboard works too, with Enter to go on" {
   tab.type("Opening, mm", "600.2")
   tab.press("enter")
   expect news(tab) == "Added black tank 8, 600.2 mm." and tab.is_focused("Tank number")
+}
+
+test "the lists show each piece with its partner, latest first" {
+  tab = open_tanks()
+  expect tab.is_visible("No tanks yet. Add the first with the pad.")
+  for size in ["450", "460", "470"] { enter(tab, "", size) }
+  go_to(tab, "Lids")
+  enter(tab, "7", "449")
+  enter(tab, "", "458.5")
+  go_to(tab, "Match")
+  press(tab, "Fits")
+  go_to(tab, "Tanks")
+  expect rows(tab) == ["3 Black 470.0 None", "2 Black 460.0 Lid 8", "1 Black 450.0 Lid 7 ✓"]
+  go_to(tab, "Lids")
+  expect rows(tab) == ["8 Black 458.5 Tank 2", "7 Black 449.0 Tank 1 ✓"]
+}
+
+test "a corrected size is rematched, and Close or an untouched Save changes nothing" {
+  tab = open_sample()
+  go_to(tab, "Lids")
+  press(tab, "Change lid 36")
+  key_in(tab, "99")
+  press(tab, "Close")
+  press(tab, "Change lid 36")
+  enter(tab, "", "")
+  expect news(tab) == "Opened the sample yard."
+  press(tab, "Change lid 36")
+  enter(tab, "", "304.1")
+  expect rows(tab)[0] == "36 Blue 304.1 Tank 6"
+}
+
+test "a piece can be removed, and brought back" {
+  tab = open_sample()
+  go_to(tab, "Tanks")
+  press(tab, "Change tank 12")
+  press(tab, "Remove")
+  expect rows(tab)[1] == "6 Blue 305.3 Lid 25"
+  press(tab, "Undo")
+  expect rows(tab)[1..3] == ["12 Blue 304.0 Lid 25", "6 Blue 305.3 None"]
+}
+
+test "a fitted piece has to be taken apart before it's changed" {
+  tab = open_sample()
+  for _ in 0..13 { press(tab, "Fits") }
+  go_to(tab, "Tanks")
+  press(tab, "Change tank 16")
+  expect tab.is_disabled("Remove") and tab.count(css("dialog .pad")) == 0
+  press(tab, "Take apart")
+  expect not tab.is_disabled("Remove") and tab.count(css("dialog .pad")) == 1
 }
