@@ -113,3 +113,7 @@ button.square { padding: 0 }
 @media (min-width: 56rem) {
   .beside-pad .yard-table { max-height: 100% }
 }
+
+@media print {
+  [role="tablist"], .heading button { display: none }
+}

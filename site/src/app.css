@@ -24,3 +24,8 @@ footer {
 }
 
 .news { flex: 1; font-weight: 600; line-height: 1.2 }
+
+@media print {
+  .page, main, .screen { display: block; height: auto; overflow: visible; background: none }
+  footer { display: none }
+}

@@ -1,7 +1,9 @@
 import icons { Icon }
 import widgets/tabs
 import widgets/toasts
+import ./leftovers { leftovers }
 import ./screens/entry { Entry }
+import ./screens/left_over { LeftOver }
 import ./screens/matching { Matching }
 import ./workday { Screen }
 
@@ -24,6 +26,7 @@ view Page() {
           :tanks => <Entry kind={:tank}/>
           :lids => <Entry kind={:lid}/>
           :matching => <Matching/>
+          :left_over => <LeftOver/>
         }
       </tabs.Panel>
     </main>
@@ -44,5 +47,6 @@ fn figure(screen: Screen) -> Text {
     :tanks => "{yard.stock.tanks.size}"
     :lids => "{yard.stock.lids.size}"
     :matching => "{yard.suggested.size} to try"
+    :left_over => leftovers(yard, :tank).size.with_noun("tank", "tanks")
   }
 }

@@ -1,5 +1,5 @@
 // The sentences that the page builds from the yard's facts.
-import ./leftovers { leftovers }
+import ./leftovers { leftovers, nearest_spare }
 import ./logbook { Step }
 import ./pieces { Clearance, Kind, Piece }
 import ./yard { Change, Yard }
@@ -41,4 +41,13 @@ pub fn partner(yard: Yard, kind: Kind, piece: Piece) -> Text {
   pair = yard.pair_of(kind, piece) else return "None"
   name = if kind == :tank { "Lid {pair.lid.number}" } else { "Tank {pair.tank.number}" }
   if yard.stock.fitted.has(pair) { "{name} ✓" } else { name }
+}
+
+pub fn why_left_over(yard: Yard, tank: Piece) -> Text {
+  (lid, miss) = nearest_spare(yard, tank) else return "There's no spare {tank.color.name} lid."
+  match miss {
+    :too_small(amount) => "Spare lid {lid.number} is {amount} mm too small."
+    :too_big(amount) => "Spare lid {lid.number} is {amount} mm too big."
+    :rejected => "Spare lid {lid.number} measures right, but didn't fit."
+  }
 }

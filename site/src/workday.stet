@@ -12,6 +12,7 @@ pub table Screen | label: Str {
   tanks          | "Tanks"
   lids           | "Lids"
   matching       | "Match"
+  left_over      | "Left over"
 }
 
 pub var screen = Screen.matching

@@ -1,0 +1,54 @@
+import test_tabs { css, open_tab }
+import ../steps { enter, go_to, open_sample, press }
+
+with test_tabs
+
+test "each leftover tank shows the lid that would rescue it, and why no spare does" {
+  tab = open_sample()
+  go_to(tab, "Left over")
+  expect tab.texts(css("h1")) == ["3 tanks need a lid"]
+  expect tab.texts(css(".tanks h2")) == ["Tank 6", "Tank 11", "Tank 15"]
+  expect tab.texts(css(".tanks p")) == [
+    "Opening 305.3 mm",
+    "Needs a blue lid of",
+    "302.3–304.8 mm",
+    "Spare lid 36 is 2.7 mm too small.",
+    "Opening 409.8 mm",
+    "Needs a black lid of",
+    "406.8–409.3 mm",
+    "Spare lid 34 is 0.4 mm too small.",
+    "Opening 602.9 mm",
+    "Needs a beige lid of",
+    "599.9–602.4 mm",
+    "There's no spare beige lid.",
+  ]
+
+  expect tab.texts(css(".lids li"))
+    == ["Lid 33 green, 449.3 mm", "Lid 34 black, 406.4 mm", "Lid 36 blue, 299.6 mm"]
+}
+
+test "entering the lid that's asked for rescues the tank, but one a tenth bigger doesn't" {
+  tab = open_sample()
+  go_to(tab, "Lids")
+  enter(tab, "40", "409.4")
+  go_to(tab, "Left over")
+  expect tab.is_visible("Spare lid 40 is 0.1 mm too big.")
+  go_to(tab, "Lids")
+  enter(tab, "41", "409.3")
+  go_to(tab, "Left over")
+  expect tab.texts(css(".tanks h2")) == ["Tank 6", "Tank 15"]
+}
+
+test "a tank whose lids were all rejected says so" {
+  tab = open_sample()
+  for _ in 0..4 { tab.click("Skip") }
+  for _ in 0..2 { press(tab, "Doesn't Fit") }
+  go_to(tab, "Left over")
+  expect tab.is_visible("Spare lid 27 measures right, but didn't fit.")
+}
+
+test "an empty yard has nothing left over" {
+  tab = open_tab("/")
+  go_to(tab, "Left over")
+  expect tab.texts(css("h1, h2")) == ["There are no tanks yet"]
+}
