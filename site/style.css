@@ -51,6 +51,9 @@ button:disabled { opacity: 0.4; box-shadow: none }
 button.primary { background: var(--marker) }
 button.danger { background: var(--pale-bad) }
 
+progress { width: 100%; height: 1.1rem; border: 2px solid var(--ink); border-radius: 1rem; background: var(--paper); overflow: hidden }
+progress::-webkit-progress-bar { background: none }
+
 .soft { color: var(--soft-ink) }
 
 /* A screen that has one thing to say. */

@@ -2,9 +2,11 @@ import icons { Icon }
 import widgets/tabs
 import widgets/toasts
 import ./leftovers { leftovers }
+import ./screens/clearance { ClearanceScreen }
 import ./screens/entry { Entry }
 import ./screens/left_over { LeftOver }
 import ./screens/matching { Matching }
+import ./wording
 import ./workday { Screen }
 
 view Page() {
@@ -25,6 +27,7 @@ view Page() {
         match workday.screen {
           :tanks => <Entry kind={:tank}/>
           :lids => <Entry kind={:lid}/>
+          :clearance => <ClearanceScreen/>
           :matching => <Matching/>
           :left_over => <LeftOver/>
         }
@@ -46,6 +49,7 @@ fn figure(screen: Screen) -> Text {
   match screen {
     :tanks => "{yard.stock.tanks.size}"
     :lids => "{yard.stock.lids.size}"
+    :clearance => wording.clearance(yard.stock.clearance)
     :matching => "{yard.suggested.size} to try"
     :left_over => leftovers(yard, :tank).size.with_noun("tank", "tanks")
   }

@@ -1,5 +1,5 @@
 // What's typed on the number pad, and how it's read. Each form has two numbers.
-import ./pieces { ChalkNumber, Color, Diameter, Millimeters, Piece }
+import ./pieces { ChalkNumber, Clearance, Color, Diameter, Gap, Millimeters, Piece }
 
 // This is enough for the largest size, 1999.9.
 pub const max_characters = 6
@@ -52,6 +52,20 @@ fn read_size(text: Str) -> Diameter {
 
   Diameter.of(size)
     else fail Mistake { field: :second, message: "That's too big. Did you miss the point?" }
+}
+
+pub fn read_clearance(typed: Typed) -> Clearance {
+  (tightest, loosest) = (read_gap(typed.first, :first), read_gap(typed.second, :second))
+  if loosest < tightest {
+    fail Mistake { field: :second, message: "The loosest can't be under the tightest." }
+  }
+
+  Clearance { tightest, loosest }
+}
+
+fn read_gap(text: Str, field: Field) -> Gap {
+  Gap.of(read_millimeters(text, field))
+    else fail Mistake { field, message: "A gap can be from 0 to 99.9 mm." }
 }
 
 fn read_millimeters(text: Str, field: Field) -> Millimeters {

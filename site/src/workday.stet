@@ -11,6 +11,7 @@ pub const glove_bounce = 300ms
 pub table Screen | label: Str {
   tanks          | "Tanks"
   lids           | "Lids"
+  clearance      | "Clearance"
   matching       | "Match"
   left_over      | "Left over"
 }

@@ -2,8 +2,6 @@
 
 .top { display: flex; align-items: center; gap: 1.5rem }
 .progress { flex: 1; gap: 0.25rem; font-size: 1.25rem; font-weight: 700 }
-progress { width: 100%; height: 1.1rem; border: 2px solid var(--ink); border-radius: 1rem; background: var(--paper); overflow: hidden }
-progress::-webkit-progress-bar { background: none }
 
 .instruction {
   --chalk: min(23cqw, 68cqh);

@@ -1,0 +1,36 @@
+import test_tabs { css, open_tab }
+import ../steps { enter, go_to, news, open_sample, press }
+
+with test_tabs
+
+test "each limit shows the pairs that it would give, and pressing one gives them" {
+  tab = open_sample()
+  go_to(tab, "Clearance")
+  expect tab.texts(css(".limit"))
+    == ["2.0", "2.5", "3.0", "3.5", "4.0", "5.0"].map(mm => "Up to {mm} mm")
+  expect tab.texts(css(".count")) == [11, 12, 13, 14, 14, 15].map(count => "{count} pairs")
+  tab.double_click(css(".limit", text: "Up to 3.5 mm"))
+  expect news(tab) == "Set the clearance to 0.5–3.5 mm." and tab.is_visible("14 to try")
+  press(tab, "Undo")
+  expect tab.texts(css("[aria-pressed=true] .limit")) == ["Up to 3.0 mm"]
+}
+
+test "a fitted pair still counts under a clearance that would rule it out" {
+  tab = open_sample()
+  press(tab, "Fits")
+  go_to(tab, "Clearance")
+  enter(tab, "0", "0")
+  expect tab.texts(css("[aria-pressed=true] span")) == ["Up to 0.0 mm", "1 pair"]
+  expect tab.is_visible("0 to try")
+}
+
+test "a clearance that's back to front or too wide isn't saved" {
+  tab = open_tab("/")
+  go_to(tab, "Clearance")
+  (loosest, message) = each(
+    ("", "The loosest can't be under the tightest."),
+    ("100", "A gap can be from 0 to 99.9 mm."),
+  )
+  enter(tab, "4", loosest)
+  expect tab.is_visible(message) and tab.is_visible("0.5–3.0 mm")
+}
