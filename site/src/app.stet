@@ -6,6 +6,7 @@ import ./screens/clearance { ClearanceScreen }
 import ./screens/entry { Entry }
 import ./screens/left_over { LeftOver }
 import ./screens/matching { Matching }
+import ./screens/pairs { Pairs }
 import ./wording
 import ./workday { Screen }
 
@@ -29,6 +30,7 @@ view Page() {
           :lids => <Entry kind={:lid}/>
           :clearance => <ClearanceScreen/>
           :matching => <Matching/>
+          :pairs => <Pairs/>
           :left_over => <LeftOver/>
         }
       </tabs.Panel>
@@ -51,6 +53,7 @@ fn figure(screen: Screen) -> Text {
     :lids => "{yard.stock.lids.size}"
     :clearance => wording.clearance(yard.stock.clearance)
     :matching => "{yard.suggested.size} to try"
+    :pairs => "{yard.stock.fitted.size} fitted"
     :left_over => leftovers(yard, :tank).size.with_noun("tank", "tanks")
   }
 }

@@ -2,6 +2,7 @@
 import storage
 import widgets/toasts
 import ./logbook { Logbook }
+import ./pieces { ChalkNumber }
 import ./wording
 import ./yard { Change }
 
@@ -13,6 +14,7 @@ pub table Screen | label: Str {
   lids           | "Lids"
   clearance      | "Clearance"
   matching       | "Match"
+  pairs          | "Pairs"
   left_over      | "Left over"
 }
 
@@ -54,3 +56,8 @@ pub action undo() {
 }
 
 pub fn skip() { @saved.change(it => it.skip()) }
+
+pub fn try_now(tank: ChalkNumber) {
+  @saved.change(it => it.go_to(tank))
+  show(:matching)
+}

@@ -7,8 +7,8 @@ import ../workday
 import ./idle { Idle }
 
 table Verdict | label: Str {
-  fits        | "Fits"
   misfits     | "Doesn't Fit"
+  fits        | "Fits"
 }
 
 data Answer { pair: Pair, verdict: Verdict }
@@ -40,18 +40,29 @@ pub view Matching() {
       </div>
       <Instruction pair={pair} verdict={@answered?.verdict}/>
       <Gauge gap={pair.gap()} clearance={workday.yard.stock.clearance}/>
-      <div class="answers">
-        <button class="misfits" on.click={answer(pair, :misfits)}>
-          <Icon name={icons.x}/>{Verdict.misfits.label}
-        </button>
-        <button class="fits" on.click={answer(pair, :fits)}>
-          <Icon name={icons.check}/>{Verdict.fits.label}
-        </button>
-      </div>
+      <Answers on.answer={answer(pair, value)}/>
     </section>
   } else {
     <Idle/>
   }
+}
+
+view Answers(on.answer: Verdict) {
+  var is_ready = false
+
+  // These may appear under the button that led here, which a glove could press a second time.
+  task get_ready {
+    await sleep(workday.glove_bounce)
+    @is_ready = true
+  }
+
+  <div class="answers">
+    for verdict in Verdict.all {
+      <button class={verdict.name} on.click={if @is_ready { on.answer(verdict) }}>
+        <Icon name={if verdict == :fits { icons.check } else { icons.x }}/>{verdict.label}
+      </button>
+    }
+  </div>
 }
 
 view Progress() {

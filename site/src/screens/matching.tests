@@ -55,6 +55,7 @@ test "a skipped pair comes back last, and then the yard is finished" {
 
 test "two tabs work on the same yard" {
   (first, second) = (open_sample(), open_tab("/"))
+  wait(1s)
   first.click("Fits")
   press(second, "Fits")
   expect first.is_visible("2 of 13 fitted") and second.is_visible("2 of 13 fitted")
