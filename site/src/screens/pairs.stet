@@ -2,6 +2,7 @@
 import fields
 import extra/data_table { actions_column, column }
 import ../parts/drawings { Swatch }
+import ../parts/yard_map { YardMap }
 import ../pieces { Millimeters, Pair }
 import ../workday
 
@@ -23,6 +24,7 @@ pub view Pairs() {
       </hgroup>
     </div>
     <PairTable rows={@rows}/>
+    if not workday.yard.stock.tanks.is_empty() { <YardMap yard={workday.yard}/> }
   </section>
 }
 

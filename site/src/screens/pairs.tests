@@ -1,4 +1,4 @@
-import test_tabs { css, open_tab, wait }
+import test_tabs { BrowserTab, css, open_tab, wait }
 import ../steps { go_to, instruction, news, open_sample, press, rows }
 
 with test_tabs
@@ -32,4 +32,30 @@ test "an empty yard has no pairs" {
   go_to(tab, "Pairs")
   expect tab.texts(css("hgroup > *")) == ["0 pairs, 0 fitted"]
   expect tab.is_visible("There are no pairs yet.")
+}
+
+// The map's lines of one kind, each as the numbers that are drawn at its two ends.
+fn green_lines(tab: BrowserTab, kind: Str) -> List<Text> {
+  var lines = List<Text>()
+  for i in 1..=tab.count(css(".of-green .{kind} line")) {
+    line = css(".of-green .{kind} line:nth-of-type({i})")
+    tank = tab.texts(css(".of-green .tank .chalked[x='{tab.attribute(line, "x1") else ""}']"))
+    lid = tab.texts(css(".of-green .lid .chalked[x='{tab.attribute(line, "x2") else ""}']"))
+    lines.push((tank + lid).join("-"))
+  }
+
+  lines
+}
+
+test "the map puts the pieces in order of size, and joins the right ones" {
+  tab = open_sample()
+  press(tab, "Doesn't Fit")
+  press(tab, "Fits")
+  go_to(tab, "Pairs")
+  expect tab.texts(css(".of-green .tank text")).join(" ")
+    == "13 453.1 7 454.2 1 455.0 4 456.8 10 457.5"
+  expect green_lines(tab, "rejected") == ["1-24"] and green_lines(tab, "fitted") == ["1-28"]
+  expect green_lines(tab, "suggested") == ["4-31", "7-24", "10-21", "13-35"]
+  expect tab.texts(css(".done .chalked")) == ["1", "28"]
+  expect tab.texts(css(".alone .chalked")) == ["11", "34", "33", "6", "36", "15"]
 }
