@@ -1,7 +1,9 @@
 import icons { Icon }
+import widgets/dialog
 import widgets/tabs
 import widgets/toasts
 import ./leftovers { leftovers }
+import ./parts/new_yard { NewYard }
 import ./screens/clearance { ClearanceScreen }
 import ./screens/entry { Entry }
 import ./screens/left_over { LeftOver }
@@ -40,7 +42,9 @@ view Page() {
         <Icon name={icons.undo_2}/>"Undo"
       </button>
       <p class="news" role="status">{workday.news}</p>
+      <NewYard/>
     </footer>
+    <dialog.ConfirmDialog/>
     <toasts.ToastList/>
   </div>
 }

@@ -1,8 +1,49 @@
-import test_tabs { open_tab }
+import test_tabs { BrowserTab, css, open_tab }
+import ./steps { enter, go_to, instruction, open_sample, press }
 
 with test_tabs
+
+fn figures(tab: BrowserTab) -> Text { tab.texts(css(".figure")).join(" | ") }
 
 test "a first visit has a welcome, and nothing to undo" {
   tab = open_tab("/")
   expect tab.is_visible("Tank and Lid Matcher") and tab.is_disabled("Undo")
+}
+
+test "an afternoon ends with shipping, which keeps the leftovers for tomorrow" {
+  tab = open_sample()
+  for _ in 0..13 { press(tab, "Fits") }
+  expect tab.is_visible("3 tanks still need a lid.")
+  press(tab, "Ship fitted pairs")
+  press(tab, "Not yet")
+  expect figures(tab) == "16 | 16 | 0.5–3.0 mm | 0 to try | 13 fitted | 3 tanks"
+  press(tab, "Ship fitted pairs")
+  press(tab, "Ship")
+  expect figures(tab) == "3 | 3 | 0.5–3.0 mm | 0 to try | 0 fitted | 3 tanks"
+  press(tab, "See what's left over")
+  expect tab.texts(css(".tanks h2")) == ["Tank 6", "Tank 11", "Tank 15"]
+
+  go_to(tab, "Lids")
+  enter(tab, "24", "408")
+  go_to(tab, "Match")
+  expect instruction(tab) == "Put black lid 24 on black tank 11"
+  expect figures(tab) == "3 | 4 | 0.5–3.0 mm | 1 to try | 0 fitted | 2 tanks"
+}
+
+test "a new yard is asked about first, keeps his clearance, and can be undone" {
+  tab = open_sample()
+  press(tab, "Fits")
+  go_to(tab, "Clearance")
+  enter(tab, "", "3.5")
+  press(tab, "New yard")
+  press(tab, "Keep this yard")
+  expect figures(tab) == "16 | 16 | 0.5–3.5 mm | 13 to try | 1 fitted | 2 tanks"
+  press(tab, "New yard")
+  press(tab, "Start an empty yard")
+  expect figures(tab) == "0 | 0 | 0.5–3.5 mm | 0 to try | 0 fitted | 0 tanks"
+  press(tab, "Undo")
+  expect figures(tab) == "16 | 16 | 0.5–3.5 mm | 13 to try | 1 fitted | 2 tanks"
+  press(tab, "New yard")
+  press(tab, "Open the sample yard")
+  expect figures(tab) == "16 | 16 | 0.5–3.0 mm | 13 to try | 0 fitted | 3 tanks"
 }

@@ -25,7 +25,7 @@ fn have_own_numbers(pieces: [Piece]) -> Bool {
   }
 }
 
-pub fn Stock.new() -> Stock { Stock {} }
+pub fn Stock.new(clearance: Clearance = usual_clearance) -> Stock { Stock { clearance } }
 
 pub fn Stock.pieces(self, kind: Kind) -> [Piece] {
   match kind {

@@ -100,8 +100,11 @@ pub fn Yard.apply(edit self, change: Change) {
       place = pair.tank.number
     }
     :take_apart(pair) => stock.take_apart(pair)
-    :ship => stock.ship()
-    :clear => (stock, place) = (Stock(), 0)
+    :ship => {
+      stock.ship()
+      place = 0
+    }
+    :clear => (stock, place) = (Stock(stock.clearance), 0)
     :load_sample => (stock, place) = (sample_stock(), 0)
   }
 

@@ -1,5 +1,7 @@
 // What the Match screen says when there's no pair to try.
+import ../leftovers { leftovers }
 import ../parts/drawings { TankDrawing }
+import ../parts/shipping { ShipButton }
 import ../pieces { Color, Kind }
 import ../workday
 
@@ -41,13 +43,30 @@ view Missing(kind: Kind) {
 
 view NothingFits() {
   <h1>"There are no pairs to try"</h1>
+  <p>"Each lid is the wrong color, is outside the clearance, or has been tried already."</p>
+  <div class="row">
+    <button class="primary" on.click={workday.show(:left_over)}>"See what's left over"</button>
+    <button on.click={workday.show(:clearance)}>"Change the clearance"</button>
+  </div>
 }
 
 view Finished() {
   fitted = workday.yard.stock.fitted
+  waiting = leftovers(workday.yard, :tank).size
 
   <Lineup colors={fitted[..min(fitted.size, most_drawn)].map(pair => pair.tank.color)}/>
   <h1>"{fitted.size.with_noun("tank", "tanks")} ready to go"</h1>
+  if waiting == 0 {
+    <p>"Every tank has a lid."</p>
+  } else {
+    <p>"{waiting.with_noun("tank still needs", "tanks still need")} a lid."</p>
+  }
+  <div class="row">
+    if waiting > 0 {
+      <button class="primary" on.click={workday.show(:left_over)}>"See what's left over"</button>
+    }
+    <ShipButton/>
+  </div>
 }
 
 view Lineup(colors: [Color]) {
