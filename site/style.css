@@ -20,6 +20,10 @@
   --glove: 4rem;
 }
 
+@media (max-width: 45rem), (max-height: 44rem) {
+  :root { --glove: 3.25rem }
+}
+
 body {
   margin: 0;
   background: var(--ground);
@@ -52,7 +56,7 @@ button.primary { background: var(--marker) }
 button.danger { background: var(--pale-bad) }
 
 progress { width: 100%; height: 1.1rem; border: 2px solid var(--ink); border-radius: 1rem; background: var(--paper); overflow: hidden }
-progress::-webkit-progress-bar { background: none }
+progress::-webkit-progress-bar { height: 100%; background: none }
 
 .soft { color: var(--soft-ink) }
 
@@ -76,7 +80,7 @@ progress::-webkit-progress-bar { background: none }
 .beside-pad { display: grid; grid-template-columns: minmax(0, 1fr); gap: 1.5rem }
 
 @media (min-width: 56rem) {
-  .beside-pad { flex: 1; grid-template: minmax(0, 1fr) / minmax(0, 10fr) minmax(0, 11fr); min-height: 31rem }
+  .beside-pad { flex: 1; grid-template: minmax(0, 1fr) / minmax(0, 10fr) minmax(0, 11fr); min-height: 26rem }
 }
 
 [role="tablist"] {
@@ -95,7 +99,7 @@ progress::-webkit-progress-bar { background: none }
 [role="tab"][aria-selected="true"] { border-color: var(--ink); background: var(--paper) }
 
 @media (max-width: 45rem) {
-  :root { --glove: 3.25rem }
+  .notice :is(.row, button) { width: 100%; min-height: 4rem }
   [role="tablist"] { grid-template-columns: repeat(3, 1fr); gap: 0 }
 }
 
@@ -105,12 +109,19 @@ progress::-webkit-progress-bar { background: none }
 
 dialog { width: min(36rem, 100vw - 1rem); max-width: none; max-height: calc(100dvh - 1rem); padding: 1.25rem; border: 2px solid var(--ink); background: var(--ground) }
 dialog h2 { font-size: 1.6rem }
+dialog > p { margin-block: 0.5rem 1.25rem; color: var(--ink) }
+dialog .stack button { width: 100% }
+.confirm-buttons { gap: 1rem }
+.confirm-buttons button { flex: 1 }
 
 .yard-table { align-self: start; width: 100%; margin: 0; padding: 0; max-height: 60dvh; border: 2px solid var(--line); border-radius: var(--radius); background: var(--paper); --row-background: var(--paper) }
 .yard-table table { font-size: 1.2rem }
 .yard-table :is(th, td) { padding: 0.3rem 0.6rem 0.4rem }
 .yard-table strong { font-size: 1.6rem; font-weight: 800 }
-.yard-table th button { min-width: 0; min-height: 2.75rem; margin: 0; padding: 0; border: 0; background: none; box-shadow: none; font-size: 1.05rem }
+.yard-table th button { min-width: 0; min-height: 2.75rem; margin: 0; padding: 0; border: 0; background: none; box-shadow: none; color: var(--ink); font-size: 1.05rem }
+
+/* A row's button stays in reach when a phone has to scroll the table sideways. */
+.yard-table td:last-child:has(button) { position: sticky; right: 0; background: var(--paper) }
 button.square { padding: 0 }
 
 @media (min-width: 56rem) {

@@ -25,6 +25,17 @@ footer {
 
 .news { flex: 1; font-weight: 600; line-height: 1.2 }
 
+@media (max-height: 44rem) {
+  .screen { padding-block: 0.6rem 0.8rem }
+}
+
+@media (max-width: 45rem) {
+  .screen { padding: 0.75rem }
+  footer { gap: 0.5rem; padding-inline: 0.75rem }
+  footer > :global(button) { flex-direction: column; gap: 0; width: 4rem; padding: 0 0.25rem; font-size: 1rem; line-height: 1.1; white-space: normal }
+  .news { font-size: 1rem }
+}
+
 @media print {
   .page, main, .screen { display: block; height: auto; overflow: visible; background: none }
   footer { display: none }

@@ -5,7 +5,7 @@ label { gap: 0.15rem; font-size: 1.1rem; font-weight: 700 }
 
 input {
   width: 100%;
-  height: 4.25rem;
+  height: var(--glove);
   padding: 0;
   border: 2px solid var(--soft-ink);
   border-radius: var(--radius);

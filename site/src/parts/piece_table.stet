@@ -27,6 +27,7 @@ pub view PieceTable(kind: Kind, on.change: Piece) {
   <data_table.Table
     class="yard-table"
     table={@table}
+    cards={false}
     label="The {kind.plural}"
     empty="No {kind.plural} yet. Add the first with the pad."
   >

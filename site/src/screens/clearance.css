@@ -1,4 +1,4 @@
-.meaning { display: flex; align-items: center; gap: 1rem; height: 4.75rem; font-weight: 600; line-height: 1.2 }
+.meaning { display: flex; align-items: center; gap: 1rem; min-height: calc(var(--glove) + 0.5rem); font-weight: 600; line-height: 1.2 }
 svg { flex: none; width: min(11rem, 40%) }
 .gap { fill: var(--marker) }
 .wall { fill: #989fa3; stroke: var(--ink); stroke-width: 2.5; stroke-linejoin: round }

@@ -9,7 +9,7 @@
   flex: 1;
   display: flex;
   align-items: center;
-  min-height: 13rem;
+  min-height: 9rem;
   container-type: size;
 }
 
@@ -27,7 +27,7 @@
 .answers { display: grid; grid-template-columns: 1fr 1fr; gap: clamp(1rem, 3vw, 2rem) }
 
 .answers button {
-  height: clamp(5.5rem, 18vh, 11rem);
+  height: clamp(5.5rem, 18vmin, 11rem);
   padding: 0;
   border-width: 4px;
   border-radius: 1.5rem;
@@ -62,7 +62,7 @@
 @keyframes stamp { from { scale: 1.4; opacity: 0 } }
 
 @media (orientation: portrait) {
-  .instruction { --chalk: min(40cqw, 32cqh); flex-direction: column; justify-content: space-evenly; min-height: 18rem }
+  .instruction { --chalk: min(40cqw, 32cqh); flex-direction: column; justify-content: space-evenly; min-height: 14rem }
   .digits-3, .digits-4 { --chalk: min(28cqw, 32cqh) }
   .half { flex: none }
   .words { font-size: min(11cqw, 8cqh) }

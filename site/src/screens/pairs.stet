@@ -2,6 +2,7 @@
 import fields
 import extra/data_table { actions_column, column }
 import ../parts/drawings { Swatch }
+import ../parts/shipping { ShipButton }
 import ../parts/yard_map { YardMap }
 import ../pieces { Millimeters, Pair }
 import ../workday
@@ -22,6 +23,7 @@ pub view Pairs() {
           <p class="soft">"The tightest gap is {tightest} mm, and the loosest is {loosest} mm."</p>
         }
       </hgroup>
+      <ShipButton/>
     </div>
     <PairTable rows={@rows}/>
     if not workday.yard.stock.tanks.is_empty() { <YardMap yard={workday.yard}/> }
@@ -48,6 +50,7 @@ view PairTable(rows: List<Row>) {
   <data_table.Table
     class="yard-table"
     table={@table}
+    cards={false}
     label="The pairs"
     empty="There are no pairs yet."
   >
