@@ -1,5 +1,5 @@
 // The search proposes a plan, and the proved checks here decide whether it's used.
-import ./pieces { ChalkNumber, Kind, Pair, share_nothing }
+import ./pieces { ChalkNumber, Kind, Pair, Piece, share_nothing }
 import ./search
 import ./stock { Stock }
 
@@ -36,12 +36,20 @@ pub fn best_plan(stock: Stock, previous: [Pair]) -> List<Pair> {
   plan
 }
 
-fn candidates(stock: Stock) -> List<Pair> {
+pub fn candidates(stock: Stock) -> List<Pair> {
   claim every pair: Pair { result.has(pair) == stock.allows(pair) }
 
-  stock.tanks.flat_map(
-    tank => stock.lids.map(lid => Pair { tank, lid }).filter(pair => stock.allows(pair))
-  )
+  tanks = stock.tanks.filter(tank => not stock.is_fitted(:tank, tank))
+  lids = stock.lids.filter(lid => not stock.is_fitted(:lid, lid))
+  all_pairs(tanks, lids).filter(pair => pair.fits(stock.clearance) and not stock.rejected.has(pair))
+}
+
+fn all_pairs(tanks: [Piece], lids: [Piece]) -> List<Pair> {
+  claim every pair: Pair {
+    result.has(pair) == (tanks.has(pair.tank) and lids.has(pair.lid))
+  }
+
+  tanks.flat_map(tank => lids.map(lid => Pair { tank, lid }))
 }
 
 // Picks one piece from each of the plan's pairs. If no plan is larger, then every allowed pair has

@@ -14,14 +14,19 @@ type Cost = List<Int>
 // A candidate pair. Its tank and lid are counted from 0, and `rank` is its gap's place in a Cost.
 data Link { pair: Pair, tank: Size, lid: Size, rank: Size, is_new: Bool }
 
-// What a chain of swaps would add to the cost, and the last link that it makes.
-data Chain { cost: Cost, last: Link? }
+// A chain of swaps, as far as its last link. `cost` is what it would add, and `priced` is that plus
+// the price of the last lid.
+data Chain { last: Link, cost: Cost, priced: Cost }
 
 data Search {
   links_of_tank: List<List<Link>>,
   chosen_for_tank: List<Link?>,
   chosen_for_lid: List<Link?>,
   no_cost: Cost,
+
+  // A lid's price rises as tanks compete for it. With prices added, each tank has its cheapest lid,
+  // so a chain never gets cheaper by growing.
+  prices: List<Cost>,
 }
 
 // Of the choices that are equally good, this returns one that keeps the most of `previous`.
@@ -36,6 +41,7 @@ fn Search.new(candidates: [Pair], previous: [Pair]) -> Search {
   lids = places(candidates.map(pair => Int(pair.lid.number)))
   ranks = places(candidates.map(pair => pair.gap().units).sorted().reversed())
   kept = Set.of(previous)
+  no_cost = List.filled(ranks.size + 1, 0)
 
   var links_of_tank = List.filled(tanks.size, List<Link>())
   for pair in candidates {
@@ -47,12 +53,13 @@ fn Search.new(candidates: [Pair], previous: [Pair]) -> Search {
     links_of_tank,
     chosen_for_tank: List.filled(tanks.size, none),
     chosen_for_lid: List.filled(lids.size, none),
-    no_cost: List.filled(ranks.size + 1, 0),
+    prices: List.filled(lids.size, no_cost),
+    no_cost,
   }
 }
 
 // Numbers the different values from 0, in the order that they first appear.
-fn places(values: [Int]) -> Map<Int, Size> {
+pub fn places(values: [Int]) -> Map<Int, Size> {
   var found = Map<Int, Size>()
   for value in values {
     if not found.has(value) { found[value] = found.size }
@@ -62,63 +69,97 @@ fn places(values: [Int]) -> Map<Int, Size> {
 }
 
 fn Search.join(edit self, newcomer: Size) {
-  (chains, to_free_lid) = @cheapest_chains(newcomer)
+  var chains: List<Chain?> = List.filled(@prices.size, none)
+  settled = @explore(newcomer, edit chains)
+  farthest = settled.last() else panic("each tank has a candidate")
 
   // A chain that reaches a free lid adds a pair, which is worth any cost.
-  var next = to_free_lid?.last
-  if next is none {
-    to_leftovers = chains.filter_map(chain => chain)
-    next = to_leftovers.min_by(chain => chain.cost)?.last
+  var next = if @is_taken(farthest) { @cheapest_swap(settled) } else { some(farthest.last) }
+
+  for chain in settled {
+    for i, edit price in @prices[chain.last.lid] { price += farthest.priced[i] - chain.priced[i] }
   }
 
   // The swaps are made from the end of the chain, back to the newcomer.
+  if next is some(link) and @chosen_for_lid[link.lid] is some(loser) {
+    @chosen_for_tank[loser.tank] = none
+  }
+
   while next is some(link) {
-    if @chosen_for_lid[link.lid] is some(loser) { @chosen_for_tank[loser.tank] = none }
-    if @chosen_for_tank[link.tank] is some(given_up) { @chosen_for_lid[given_up.lid] = none }
-    @chosen_for_tank[link.tank] = link
     @chosen_for_lid[link.lid] = link
-    next = chains[link.tank]?.last
+    given_up = replace(edit @chosen_for_tank[link.tank], link) else break
+    next = chains[given_up.lid]?.last
   }
 }
 
-// Returns, for each tank, the cheapest chain that leaves it without a lid, and then the cheapest
-// chain that ends at a free lid. The loop ends because no ring of swaps can lower the cost of a
-// choice that's already the best.
-fn Search.cheapest_chains(self, newcomer: Size) -> (List<Chain?>, Chain?) {
-  var chains: List<Chain?> = List.filled(@links_of_tank.size, none)
-  var to_free_lid: Chain? = none
-  var waiting: List<Size> = [newcomer]
-  chains[newcomer] = Chain { cost: @no_cost, last: none }
+// Finds the cheapest chain to each lid, by Dijkstra's method. Returns them in order of their priced
+// costs, as far as the first that ends at a free lid.
+fn Search.explore(self, newcomer: Size, edit chains: List<Chain?>) -> List<Chain> {
+  var settled = List<Chain>(), is_settled = List.filled(chains.size, false)
+  @extend(edit chains, newcomer, @no_cost)
+  while @nearest(chains, is_settled) is some(chain) {
+    is_settled[chain.last.lid] = true
+    settled.push(chain)
+    loser = @chosen_for_lid[chain.last.lid] else break
+    @extend(edit chains, loser.tank, without(chain.cost, loser))
+  }
 
-  while not waiting.is_empty() {
-    tank = waiting.remove(0)
-    var cost = copy (chains[tank] else panic("a tank waits only once a chain has reached it")).cost
-    for link in @links_of_tank[tank] {
-      count(edit cost, link, 1)
-      if @chosen_for_lid[link.lid] is some(loser) {
-        count(edit cost, loser, -1)
-        is_better = improve(edit chains[loser.tank], cost, link)
-        if is_better and not waiting.has(loser.tank) { waiting.push(loser.tank) }
-        count(edit cost, loser, 1)
-      } else {
-        _ = improve(edit to_free_lid, cost, link)
-      }
+  settled
+}
 
-      count(edit cost, link, -1)
+// Offers each of its lids to a tank that a chain has left without one.
+fn Search.extend(self, edit chains: List<Chain?>, tank: Size, take cost: Cost) {
+  for link in @links_of_tank[tank] {
+    count(edit cost, link, 1)
+    is_beaten = chains[link.lid] is some(known) and known.cost <= cost
+    if not is_beaten {
+      priced = List.filled_by(cost.size, i => cost[i] + @prices[link.lid][i])
+      chains[link.lid] = Chain { last: link, cost, priced }
     }
+
+    count(edit cost, link, -1)
+  }
+}
+
+// A tie goes to a free lid, which ends the search sooner.
+fn Search.nearest(self, chains: [Chain?], is_settled: [Bool]) -> Chain? {
+  var best: Chain? = none
+  for lid, found in chains {
+    if is_settled[lid] { continue }
+    chain = found else continue
+    if best is some(known) {
+      if known.priced < chain.priced or (known.priced == chain.priced and @is_taken(chain)) {
+        continue
+      }
+    }
+
+    best = chain
   }
 
-  (chains, to_free_lid)
+  best
 }
+
+// When some tank has to go without, this picks the chain that leaves the best fits. Returns its
+// last link, or none if it's best to leave out the newcomer.
+fn Search.cheapest_swap(self, chains: [Chain]) -> Link? {
+  var best: Link? = none, lowest = copy @no_cost
+  for chain in chains {
+    loser = @chosen_for_lid[chain.last.lid] else continue
+    cost = without(chain.cost, loser)
+    if cost < lowest { (best, lowest) = (chain.last, cost) }
+  }
+
+  best
+}
+
+fn Search.is_taken(self, chain: Chain) -> Bool { @chosen_for_lid[chain.last.lid] is not none }
 
 fn count(edit cost: Cost, link: Link, times: Int) {
   cost[link.rank] += times
   if link.is_new { cost[cost.size - 1] += times }
 }
 
-// Replaces the best chain if this one is cheaper, and says whether it was.
-fn improve(edit best: Chain?, cost: Cost, last: Link) -> Bool {
-  if best is some(chain) and chain.cost <= cost { return false }
-  best = Chain { cost, last }
-  true
+fn without(take cost: Cost, link: Link) -> Cost {
+  count(edit cost, link, -1)
+  cost
 }

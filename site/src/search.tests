@@ -50,6 +50,16 @@ test "no other choice is better, with ties and with pairs ruled out" (seed: u32)
   }
 }
 
+test "in a yard too large for the model, the order of entry doesn't change the fits" (seed: u32) {
+  var rng = random.new(seed)
+  openings = List.filled_by(20, _ => tenths(4500 + rng.below(60)))
+  lids = List.filled_by(15 + rng.below(10), _ => tenths(4480 + rng.below(60)))
+  var candidates = candidates_for(openings, lids).filter(_ => rng.below(3) > 0)
+  in_order = grade(choose(candidates, []))
+  rng.shuffle(edit candidates)
+  expect grade(choose(candidates, [])) == in_order
+}
+
 test "a hundred tanks of one color each get the lid that was made for them" {
   openings = List.filled_by(100, i => tenths(4500 + i * 37 % 100))
   lids = List.filled_by(100, i => tenths(4485 + i))
