@@ -1,4 +1,5 @@
 import icons { Icon }
+import site
 import widgets/dialog
 import widgets/tabs
 import widgets/toasts
@@ -11,6 +12,9 @@ import ./screens/matching { Matching }
 import ./screens/pairs { Pairs }
 import ./wording
 import ./workday { Screen }
+
+// The far end of a yard seldom has Wi-Fi.
+const config = site.Config { offline: site.Offline { files: ["icon.svg"] } }
 
 view Page() {
   <div class="page light">

@@ -1,5 +1,5 @@
-import test_tabs { BrowserTab, css, open_tab }
-import ./steps { enter, go_to, instruction, open_sample, press }
+import test_tabs { BrowserTab, css, open_tab, wait }
+import ./steps { enter, go_to, instruction, news, open_sample, press }
 
 with test_tabs
 
@@ -46,4 +46,39 @@ test "a new yard is asked about first, keeps his clearance, and can be undone" {
   press(tab, "New yard")
   press(tab, "Open the sample yard")
   expect figures(tab) == "16 | 16 | 0.5–3.0 mm | 13 to try | 0 fitted | 3 tanks"
+}
+
+test "a pair that another tab fits isn't shipped on the strength of an earlier question" {
+  (first, second) = (open_sample(), open_tab("/"))
+  press(first, "Fits")
+  go_to(first, "Pairs")
+  press(first, "Ship fitted pairs")
+  expect first.is_visible("Ship 1 fitted pair?")
+  press(second, "Fits")
+  press(first, "Ship")
+  expect first.is_visible("The yard was changed in another tab. Please look again.")
+  expect first.is_visible("13 pairs, 2 fitted")
+}
+
+test "he's told if the saved yard is damaged" {
+  tab = open_tab("/")
+  tab.store(:unsent, "yard", "not a yard")
+  tab.reload()
+  expect news(tab) == "The saved yard couldn't be read, so this one is empty."
+}
+
+test "he can work on when the tablet's storage is full" {
+  tab = open_sample()
+  tab.set_storage_full(true)
+  for _ in 0..2 { press(tab, "Fits") }
+  expect tab.is_visible("2 of 13 fitted") and tab.screen().contains("saved")
+}
+
+test "Undo takes back an answer whose stamp is still showing" {
+  tab = open_sample()
+  tab.click("Doesn't Fit")
+  expect tab.is_visible("Doesn't Fit!")
+  tab.click("Undo")
+  wait(1s)
+  expect instruction(tab) == "Put green lid 24 on green tank 1"
 }

@@ -11,8 +11,9 @@ pub type Stock {
   pub readonly fitted: List<Pair> = [],
   pub readonly rejected: List<Pair> = [],
 }
-  claim have_own_numbers(@tanks) and have_own_numbers(@lids)  // allow(slow-guard): typed by hand
+  claim have_own_numbers(@tanks) and have_own_numbers(@lids)
   // The fitted pairs are made of pieces in the yard, and no piece is in two of them.
+  // allow(slow-guard): each piece is entered by hand, so there are a few hundred at most.
   claim every pair in @fitted { @tanks.has(pair.tank) and @lids.has(pair.lid) }
   claim share_nothing(@fitted)
 

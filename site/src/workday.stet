@@ -32,6 +32,8 @@ pub live news = if @undone is some(change) {
   "Undone: {wording.change(change)}"
 } else if @saved.value.steps.last() is some(step) {
   wording.step(step, @yard)
+} else if @saved.is_unreadable {
+  "The saved yard couldn't be read, so this one is empty."
 } else {
   ""
 }
@@ -45,8 +47,10 @@ pub fn apply(change: Change) {
 
 // For a change that's refused only if another tab got there first.
 pub fn apply_or_say_why(change: Change) {
-  apply(change) catch _ { toasts.show(wording.out_of_date, kind: :warning) }
+  apply(change) catch _ { say_out_of_date() }
 }
+
+pub fn say_out_of_date() { toasts.show(wording.out_of_date, kind: :warning) }
 
 pub action undo() {
   skip if running

@@ -5,11 +5,18 @@ import ../workday
 action ask_to_ship() {
   skip if running
 
-  count = workday.yard.stock.fitted.size
-  question = "Ship {count.with_noun("fitted pair", "fitted pairs")}?"
+  fitted = copy workday.yard.stock.fitted
+  question = "Ship {fitted.size.with_noun("fitted pair", "fitted pairs")}?"
   detail = "They leave the lists, and their numbers can be used again. Everything else stays."
-  if await dialog.confirm(question, detail: detail, accept: "Ship", decline: "Not yet") {
+  if not await dialog.confirm(question, detail: detail, accept: "Ship", decline: "Not yet") {
+    return
+  }
+
+  // He agreed to these pairs, and not to any that another tab has fitted since.
+  if workday.yard.stock.fitted == fitted {
     workday.apply_or_say_why(:ship)
+  } else {
+    workday.say_out_of_date()
   }
 }
 

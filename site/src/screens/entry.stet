@@ -14,6 +14,7 @@ pub view Entry(kind: Kind) {
   var changing: Piece? = none
 
   <section class="beside-pad">
+    // allow(old-index): there's one item for each kind, and they never move.
     <PieceForm kind={kind} draft={edit @drafts[Int(kind)]} color={edit @colors[Int(kind)]}/>
     <PieceTable kind={kind} on.change={@changing = value}/>
   </section>
