@@ -9,6 +9,11 @@ const max_steps = 50
 pub data Step { change: Change, before: Yard }
 
 pub type Logbook { pub readonly yard: Yard, pub readonly steps: List<Step> = [] }
+  claim every method except [apply, undo] {
+    @steps == old @steps
+      and @yard.stock == old @yard.stock
+      and @yard.suggested == old @yard.suggested
+  }
 
 pub Logbook is Json
 

@@ -88,6 +88,18 @@ pub fn Yard.apply(edit self, change: Change) {
       })
   }
 
+  // It also follows a piece that he corrects.
+  claim if succeeds and change is :correct(kind, was, now) {
+    every pair in old @stock.rejected {
+      if pair.piece(kind) == was { @stock.rejected.has(pair.with_piece(kind, now)) }
+    }
+  }
+
+  // No other way to pair the rest has more pairs.
+  claim every other: List<Pair> {
+    if succeeds and is_plan(@stock, other) { other.size <= @suggested.size }
+  }
+
   var stock = copy @stock, place = @place
   match change {
     :add(kind, piece) => stock.add(kind, piece)
