@@ -1,4 +1,4 @@
-import ./helpers { black, numbers, stock_of }
+import ./helpers { numbers, stock_of }
 
 // Any of the lids fits tank 1 or 2, and only lid 3 fits tank 3.
 fn three_of_each() -> Yard {
@@ -43,4 +43,12 @@ test "a skipped tank comes up again at the end" {
   yard.skip()
   for _ in 0..3 { yard.apply(:confirm(yard.offered())) }
   expect yard.stock.fitted.map(pair => pair.tank.number) == [2, 3, 1]
+}
+
+test "after shipping he starts again from the lowest tank" {
+  var yard = three_of_each()
+  yard.skip()
+  yard.apply(:confirm(yard.offered()))
+  yard.apply(:ship)
+  expect yard.offered().tank.number == 1
 }

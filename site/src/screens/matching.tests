@@ -14,6 +14,7 @@ test "an instruction gives both pieces, their sizes and the gap" {
   press(tab, "Fits")
   expect instruction(tab) == "Put black lid 26 on black tank 2"
   expect tab.is_visible("1 of 13 fitted") and news(tab) == "Lid 24 fits tank 1."
+  expect tab.count(css("progress[value='1'][max='13']")) == 1
 }
 
 test "Doesn't Fit offers another lid, and Undo brings the first back even after a reload" {
