@@ -1,6 +1,6 @@
 // The stock together with its suggested pairs. Every change to either goes through `Yard.apply`.
 import json { Json }
-import ./pieces { ChalkNumber, Clearance, Kind, Pair, Piece, share_nothing }
+import ./pieces { ChalkNumber, Clearance, Kind, Pair, Piece }
 import ./plan { best_plan, is_plan }
 import ./sample { sample_stock }
 import ./stock { Refusal, Stock }
