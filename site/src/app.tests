@@ -82,3 +82,20 @@ test "Undo takes back an answer whose stamp is still showing" {
   wait(1s)
   expect instruction(tab) == "Put green lid 24 on green tank 1"
 }
+
+test "his answers hold once entering the pieces has filled the logbook" {
+  set_time_limit(120s)
+  tab = open_tab("/")
+  for (screen, less) in [("Tanks", 0), ("Lids", 1)] {
+    go_to(tab, screen)
+    for i in 0..25 { enter(tab, "", "{10 + 5 * i - less}") }
+  }
+
+  go_to(tab, "Match")
+  for answer in ["Fits", "Doesn't Fit", "Fits", "Doesn't Fit"] { press(tab, answer) }
+  tab.reload()
+  expect figures(tab) == "25 | 25 | 0.5–3.0 mm | 21 to try | 2 fitted | 2 tanks"
+  press(tab, "Undo")
+  expect figures(tab) == "25 | 25 | 0.5–3.0 mm | 22 to try | 2 fitted | 1 tank"
+  expect instruction(tab) == "Put black lid 4 on black tank 4"
+}

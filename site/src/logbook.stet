@@ -1,6 +1,7 @@
 // The yard and its recent past. They're saved together, so that Undo still works after a reload.
 import json { Json }
 import ./pieces { ChalkNumber }
+import ./promises { has_most_pairs, keeps_fitted, keeps_rejections }
 import ./yard { Change, Yard }
 
 // Each step is a whole yard, and a browser has room for only a few megabytes.
@@ -21,6 +22,11 @@ pub fn Logbook.new() -> Logbook { Logbook { yard: Yard() } }
 
 pub fn Logbook.apply(edit self, change: Change) {
   claim if fails { self == old self } else { @steps.last() == Step { change, before: old @yard } }
+
+  // The yard's promises hold of what the page saves, however full the book is.
+  claim keeps_fitted(old @yard.stock, change, @yard.stock)
+  claim if succeeds { keeps_rejections(old @yard.stock, change, @yard.stock) }
+  claim if succeeds { has_most_pairs(@yard) }
 
   // The earlier steps are kept, apart from the oldest of a full book.
   claim if succeeds {

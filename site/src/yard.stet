@@ -2,6 +2,7 @@
 import json { Json }
 import ./pieces { ChalkNumber, Clearance, Kind, Pair, Piece }
 import ./plan { best_plan, is_plan }
+import ./promises { has_most_pairs, keeps_fitted, keeps_rejections }
 import ./sample { sample_stock }
 import ./stock { Refusal, Stock }
 
@@ -72,33 +73,9 @@ pub fn Yard.apply(edit self, change: Change) {
     succeeds == (old @suggested).has(pair) and (fails or @stock.rejected.has(pair))
   }
 
-  // A confirmed pair stays put, until he takes it apart, ships it or starts another yard.
-  claim every pair in old @stock.fitted {
-    @stock.fitted.has(pair)
-      or change == :take_apart(pair)
-      or change is :ship | :clear | :load_sample
-  }
-
-  // A rejection is remembered, until he ships its tank or its lid, or starts another yard.
-  claim every pair in old @stock.rejected {
-    @stock.rejected.has(pair)
-      or change is :clear | :load_sample
-      or (change is :ship and any gone in old @stock.fitted {
-        gone.tank.number == pair.tank.number or gone.lid.number == pair.lid.number
-      })
-  }
-
-  // It also follows a piece that he corrects.
-  claim if succeeds and change is :correct(kind, was, now) {
-    every pair in old @stock.rejected {
-      if pair.piece(kind) == was { @stock.rejected.has(pair.with_piece(kind, now)) }
-    }
-  }
-
-  // No other way to pair the rest has more pairs.
-  claim every other: List<Pair> {
-    if succeeds and is_plan(@stock, other) { other.size <= @suggested.size }
-  }
+  claim keeps_fitted(old @stock, change, @stock)
+  claim if succeeds { keeps_rejections(old @stock, change, @stock) }
+  claim if succeeds { has_most_pairs(self) }
 
   var stock = copy @stock, place = @place
   match change {
