@@ -50,10 +50,11 @@ pub fn Pair.piece(self, kind: Kind) -> Piece {
   }
 }
 
-pub fn Pair.with_piece(self, kind: Kind, piece: Piece) -> Pair {
+pub fn Pair.corrected(self, kind: Kind, was: Piece, now: Piece) -> Pair {
+  if @piece(kind) != was { return self }
   match kind {
-    :tank => Pair { ..self, tank: piece }
-    :lid => Pair { ..self, lid: piece }
+    :tank => Pair { ..self, tank: now }
+    :lid => Pair { ..self, lid: now }
   }
 }
 

@@ -19,8 +19,8 @@ pub spec fn keeps_rejections(before: Stock, change: Change, after: Stock) -> Boo
     match change {
       :clear | :load_sample => true
       :ship => after.rejected.has(pair) or names_a_fitted_piece(before, pair)
-      :correct(kind, was, now) if pair.piece(kind) == was =>
-        after.rejected.has(pair) and after.rejected.has(pair.with_piece(kind, now))
+      :correct(:tank, was, tank) if pair.tank == was => after.rejected.has(Pair { ..pair, tank })
+      :correct(:lid, was, lid) if pair.lid == was => after.rejected.has(Pair { ..pair, lid })
       else => after.rejected.has(pair)
     }
   }

@@ -74,15 +74,13 @@ pub fn Stock.remove(edit self, kind: Kind, piece: Piece) {
 // A corrected piece is still the same lump of plastic, so it takes its rejections with it.
 pub fn Stock.correct(edit self, kind: Kind, was: Piece, now: Piece) {
   claim if succeeds {
-    every pair in old @rejected {
-      if pair.piece(kind) == was { @rejected.has(pair.with_piece(kind, now)) }
-    }
+    @rejected == (old @rejected).map(pair => pair.corrected(kind, was, now))
   }
 
   if now.number != was.number and @has_number(kind, now.number) { fail Refusal.number_taken }
   @remove(kind, was)
   @add(kind, now)
-  for pair in @rejected.filter(it => it.piece(kind) == was) { @reject(pair.with_piece(kind, now)) }
+  @rejected = @rejected.map(pair => pair.corrected(kind, was, now))
 }
 
 pub fn Stock.set_clearance(edit self, clearance: Clearance) { @clearance = clearance }

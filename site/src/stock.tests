@@ -47,3 +47,12 @@ test "shipping takes the fitted pairs, and keeps the rest with their rejections"
   stock.ship()
   expect stock == Stock { tanks: [second.tank], lids: [second.lid], rejected: [second] }
 }
+
+test "a piece that's given its right number leaves no rejection behind for the wrong one's owner" {
+  var stock = two_of_each()
+  stock.reject(first)
+  kind = each(Kind.tank, Kind.lid)
+  stock.correct(kind, first.piece(kind), Piece { ..first.piece(kind), number: 7 })
+  stock.add(kind, first.piece(kind))
+  expect stock.allows(first)
+}
