@@ -7,7 +7,7 @@ expect rescue(black(1, 2.0), usual_clearance) == Rescue { smallest: 0.1, largest
 expect rescue(black(1, 0.5), usual_clearance) is none
 
 test "a lid from either end of the range rescues each of the sample's leftover tanks" {
-  var yard = Yard.matched(sample_stock())
+  var yard = Yard.matched(sample_stock)
   expect leftovers(yard, :tank).map(tank => tank.number) == [6, 11, 15]
   expect leftovers(yard, :lid).map(lid => lid.number) == [33, 34, 36]
 

@@ -1,7 +1,7 @@
 // The yard and its recent past. They're saved together, so that Undo still works after a reload.
 import json { Json }
 import ./pieces { ChalkNumber }
-import ./promises { has_most_pairs, keeps_fitted, keeps_rejections }
+import ./promises
 import ./yard { Change, Yard }
 
 // Each step is a whole yard, and a browser has room for only a few megabytes.
@@ -24,9 +24,18 @@ pub fn Logbook.apply(edit self, change: Change) {
   claim if fails { self == old self } else { @steps.last() == Step { change, before: old @yard } }
 
   // The yard's promises hold of what the page saves, however full the book is.
-  claim keeps_fitted(old @yard.stock, change, @yard.stock)
-  claim if succeeds { keeps_rejections(old @yard.stock, change, @yard.stock) }
-  claim if succeeds { has_most_pairs(@yard) }
+  claim succeeds == promises.is_acceptable(old @yard, change)
+  claim if succeeds {
+    promises.does_just_that(old @yard.stock, change, @yard.stock)
+  }
+
+  claim promises.invents_no_answer(old @yard.stock, change, @yard.stock)
+  claim promises.keeps_fitted(old @yard.stock, change, @yard.stock)
+  claim if succeeds {
+    promises.keeps_rejections(old @yard.stock, change, @yard.stock)
+  }
+
+  claim if succeeds { promises.has_most_pairs(@yard) }
 
   // The earlier steps are kept, apart from the oldest of a full book.
   claim if succeeds {

@@ -1,9 +1,84 @@
 // What a change has to do to the yard. `Yard.apply` claims these, and so does `Logbook.apply`,
 // which is what the page calls. None of them calls the code that makes the change.
-import ./pieces { Pair }
+import ./pieces { Kind, Pair, Piece }
 import ./plan { is_plan }
+import ./sample { sample_stock }
 import ./stock { Stock }
 import ./yard { Change, Yard }
+
+// Whether the change has to be accepted. Any other has to be refused.
+pub spec fn is_acceptable(yard: Yard, change: Change) -> Bool {
+  stock = yard.stock
+  match change {
+    :add(kind, piece) => every other in listed(stock, kind) { other.number != piece.number }
+    :correct(kind, was, now) => is_loose(stock, kind, was)
+      and every other in listed(stock, kind) { other == was or other.number != now.number }
+    :remove(kind, piece) => is_loose(stock, kind, piece)
+    :confirm(pair) | :reject(pair) => yard.suggested.has(pair)
+    :take_apart(pair) => stock.fitted.has(pair)
+    :set_clearance(_) | :ship | :clear | :load_sample => true
+  }
+}
+
+// A change does what he asked for, and nothing else, to each of the facts that he has given.
+pub spec fn does_just_that(before: Stock, change: Change, after: Stock) -> Bool {
+  if change is :load_sample { return after == sample_stock }
+  after.clearance == (if change is :set_clearance(asked) { asked } else { before.clearance })
+    and every piece: Piece {
+      after.tanks.has(piece) == is_listed_after(before, change, :tank, piece)
+        and after.lids.has(piece) == is_listed_after(before, change, :lid, piece)
+    }
+    and every pair: Pair {
+      after.fitted.has(pair) == is_fitted_after(before, change, pair)
+        and after.rejected.has(pair) == is_rejected_after(before, change, pair)
+    }
+}
+
+spec fn is_listed_after(before: Stock, change: Change, kind: Kind, piece: Piece) -> Bool {
+  was_listed = listed(before, kind).has(piece)
+  match change {
+    :add(its_kind, added) if its_kind == kind => was_listed or piece == added
+    :correct(its_kind, was, now) if its_kind == kind =>
+      (was_listed and piece != was) or piece == now
+    :remove(its_kind, removed) if its_kind == kind => was_listed and piece != removed
+    :ship => is_loose(before, kind, piece)
+    :clear => false
+    else => was_listed
+  }
+}
+
+spec fn is_fitted_after(before: Stock, change: Change, pair: Pair) -> Bool {
+  match change {
+    :confirm(confirmed) => before.fitted.has(pair) or pair == confirmed
+    :take_apart(parted) => before.fitted.has(pair) and pair != parted
+    :ship | :clear => false
+    else => before.fitted.has(pair)
+  }
+}
+
+spec fn is_rejected_after(before: Stock, change: Change, pair: Pair) -> Bool {
+  was_rejected = before.rejected.has(pair)
+  match change {
+    :reject(rejected) => was_rejected or pair == rejected
+    :correct(:tank, was, now) => (was_rejected and pair.tank != was)
+      or (pair.tank == now and before.rejected.has(Pair { ..pair, tank: was }))
+    :correct(:lid, was, now) => (was_rejected and pair.lid != was)
+      or (pair.lid == now and before.rejected.has(Pair { ..pair, lid: was }))
+    :ship => was_rejected and not names_a_fitted_piece(before, pair)
+    :clear => false
+    else => was_rejected
+  }
+}
+
+// Nothing counts as fitted or rejected unless he said so.
+pub spec fn invents_no_answer(before: Stock, change: Change, after: Stock) -> Bool {
+  every pair in after.fitted { before.fitted.has(pair) or change == :confirm(pair) }
+    and if change is :correct(_, _, _) {
+      after.rejected.size == before.rejected.size
+    } else {
+      every pair in after.rejected { before.rejected.has(pair) or change == :reject(pair) }
+    }
+}
 
 // A confirmed pair stays put, until he takes it apart, ships it or starts another yard.
 pub spec fn keeps_fitted(before: Stock, change: Change, after: Stock) -> Bool {
@@ -26,15 +101,26 @@ pub spec fn keeps_rejections(before: Stock, change: Change, after: Stock) -> Boo
   }
 }
 
-spec fn names_a_fitted_piece(stock: Stock, pair: Pair) -> Bool {
-  any fitted in stock.fitted {
-    fitted.tank.number == pair.tank.number or fitted.lid.number == pair.lid.number
-  }
-}
-
 // No other way to pair the pieces that aren't fitted has more pairs.
 pub spec fn has_most_pairs(yard: Yard) -> Bool {
   every other: List<Pair> {
     if is_plan(yard.stock, other) { other.size <= yard.suggested.size }
+  }
+}
+
+spec fn listed(stock: Stock, kind: Kind) -> [Piece] {
+  if kind == :tank { stock.tanks } else { stock.lids }
+}
+
+// Whether the piece is in the yard, and isn't in a fitted pair.
+spec fn is_loose(stock: Stock, kind: Kind, piece: Piece) -> Bool {
+  listed(stock, kind).has(piece) and every pair in stock.fitted {
+    piece != (if kind == :tank { pair.tank } else { pair.lid })
+  }
+}
+
+spec fn names_a_fitted_piece(stock: Stock, pair: Pair) -> Bool {
+  any fitted in stock.fitted {
+    fitted.tank.number == pair.tank.number or fitted.lid.number == pair.lid.number
   }
 }

@@ -31,7 +31,10 @@ const batches = [
   },
 ]
 
-pub fn sample_stock() -> Stock {
+// This is worked out by the build, so opening the sample can't be refused.
+pub const sample_stock = enter_batches()
+
+fn enter_batches() -> Stock {
   var stock = Stock()
   for batch in batches {
     for (number, size) in batch.tanks {

@@ -2,7 +2,7 @@
 import json { Json }
 import ./pieces { ChalkNumber, Clearance, Kind, Pair, Piece }
 import ./plan { best_plan, is_plan }
-import ./promises { has_most_pairs, keeps_fitted, keeps_rejections }
+import ./promises
 import ./sample { sample_stock }
 import ./stock { Refusal, Stock }
 
@@ -73,9 +73,12 @@ pub fn Yard.apply(edit self, change: Change) {
     succeeds == (old @suggested).has(pair) and (fails or @stock.rejected.has(pair))
   }
 
-  claim keeps_fitted(old @stock, change, @stock)
-  claim if succeeds { keeps_rejections(old @stock, change, @stock) }
-  claim if succeeds { has_most_pairs(self) }
+  claim succeeds == promises.is_acceptable(old self, change)
+  claim if succeeds { promises.does_just_that(old @stock, change, @stock) }
+  claim promises.invents_no_answer(old @stock, change, @stock)
+  claim promises.keeps_fitted(old @stock, change, @stock)
+  claim if succeeds { promises.keeps_rejections(old @stock, change, @stock) }
+  claim if succeeds { promises.has_most_pairs(self) }
 
   var stock = copy @stock, place = @place
   match change {
@@ -94,7 +97,7 @@ pub fn Yard.apply(edit self, change: Change) {
       place = 0
     }
     :clear => (stock, place) = (Stock(stock.clearance), 0)
-    :load_sample => (stock, place) = (sample_stock(), 0)
+    :load_sample => (stock, place) = (sample_stock, 0)
   }
 
   self = Yard { suggested: best_plan(stock, @suggested), stock, place }
