@@ -4,6 +4,7 @@ import widgets/dialog
 import widgets/tabs
 import widgets/toasts
 import ./leftovers { leftovers }
+import ./logbook { Logbook }
 import ./parts/new_yard { NewYard }
 import ./screens/clearance { ClearanceScreen }
 import ./screens/entry { Entry }
@@ -15,6 +16,16 @@ import ./workday { Screen }
 
 // The far end of a yard seldom has Wi-Fi.
 const config = site.Config { offline: site.Offline { files: ["icon.svg"] } }
+
+// Whichever handler or task asks, pairs are shipped only after he has said yes.
+claim before Logbook.apply(_, change) {
+  if change is :ship { dialog.confirm returned true }
+}
+
+// The yard is changed, taken back and saved only by way of these functions.
+claim never uses Logbook.apply except [workday.apply]
+claim never uses Logbook.undo except [workday.undo]
+claim never uses Storage.set except [workday.apply, workday.undo, workday.skip, workday.try_now]
 
 view Page() {
   <div class="page light">
