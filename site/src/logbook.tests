@@ -1,6 +1,7 @@
 import random
 import ./helpers { all_plans, black, grade, stock_of, tenths }
-import ./pieces { Clearance, Color, Kind, Pair, Piece }
+import ./model { Facts, facts_of }
+import ./pieces { Clearance, Color, Kind, Piece }
 
 fn random_piece(edit rng: random.Rng) -> Piece {
   color = if rng.below(5) == 0 { Color.green } else { Color.black }
@@ -9,6 +10,10 @@ fn random_piece(edit rng: random.Rng) -> Piece {
 
 // Any change that the page could ask for, including those that will be refused.
 fn random_change(edit rng: random.Rng, yard: Yard) -> Change {
+  if rng.below(300) == 0 {
+    return if rng.below(3) == 0 { :load_sample } else { :clear }
+  }
+
   kind = Kind.all[rng.below(2)]
   piece = random_piece(edit rng)
   var choices = List.filled(14, Change.add(kind, piece))
@@ -26,45 +31,56 @@ fn random_change(edit rng: random.Rng, yard: Yard) -> Change {
   choices[rng.below(choices.size)]
 }
 
-// A plain model of which pairs may be offered.
-fn open_pairs(yard: Yard) -> List<Pair> {
-  stock = yard.stock
-  var pairs = List<Pair>()
-  for tank in stock.tanks {
-    for lid in stock.lids {
-      if tank.color != lid.color or stock.rejected.has(Pair { tank, lid }) { continue }
-      if stock.fitted.any(pair => pair.tank == tank or pair.lid == lid) { continue }
-      gap = tank.size - lid.size
-      if stock.clearance.tightest <= gap <= stock.clearance.loosest {
-        pairs.push(Pair { tank, lid })
-      }
-    }
-  }
+// The facts and the yard as they were before a change.
+data Earlier { facts: Facts, yard: Yard }
 
-  pairs
-}
-
-test "all afternoon the plan is the best there is, and Undo retraces it after a reload" (
+test "all afternoon the facts are his, the plan is the best there is, and Undo retraces both" (
   seed: u32,
 ) {
-  var rng = random.new(seed), book = Logbook(), past = List<Yard>()
-  for _ in 0..50 {
+  var rng = random.new(seed), book = Logbook(), facts = Facts {}
+  var past = List<Earlier>(), asked = List<Change>()
+  for _ in 0..300 {
+    if rng.below(25) == 0 and past.pop() is some(earlier) {
+      expect book.undo() is not none
+      expect book.yard == earlier.yard
+      facts = earlier.facts
+    }
+
+    if rng.below(10) == 0 { book.skip() }
+
+    // A tab that's out of date may ask for any earlier change again.
     before = copy book.yard
-    change = random_change(edit rng, before)
-    book.apply(change) catch _ { continue }
-    expect all_plans(open_pairs(book.yard)).map(grade).min() == grade(book.yard.suggested)
+    asked.push(random_change(edit rng, before))
+    change = asked[if rng.below(8) == 0 { rng.below(asked.size) } else { asked.size - 1 }]
+    expected = facts.after(change, before.suggested)
+    book.apply(change) catch _ {
+      expect expected is none and book.yard == before
+      continue
+    }
+
+    expect expected == facts_of(book.yard.stock)
+    past.push(Earlier { facts, yard: before })
+    if past.size > 50 { _ = past.remove(0) }
+    facts = expected else panic("the change was acceptable")
+
+    // Colors don't compete, and taking one at a time keeps the sample within the model's reach.
+    open_pairs = facts.open_pairs()
+    for color in Color.all {
+      plans = all_plans(open_pairs.filter(pair => pair.tank.color == color))
+      chosen = book.yard.suggested.filter(pair => pair.tank.color == color)
+      expect chosen.all(pair => open_pairs.has(pair)) and plans.map(grade).min() == grade(chosen)
+    }
+
     if change is :confirm(pair) {
       expect book.yard.suggested == before.suggested.filter(other => other != pair)
     }
-
-    past.push(before)
   }
 
   var reloaded = json.decode<Logbook>(json.encode(book))
   expect reloaded == book
-  while past.pop() is some(yard) {
+  while past.pop() is some(earlier) {
     expect reloaded.undo() is not none
-    expect reloaded.yard == yard
+    expect reloaded.yard == earlier.yard
   }
 
   expect reloaded.undo() is none
