@@ -1,0 +1,67 @@
+import random
+import ./helpers { black, numbers, stock_of, tenths }
+import ./pieces { Color, Kind, usual_clearance }
+import ./stock { Stock }
+
+// A crowded yard in two colors, partway through the afternoon.
+fn random_yard(edit rng: random.Rng) -> Yard {
+  var stock = Stock()
+  for (kind, smallest) in [(Kind.tank, 4500), (Kind.lid, 4480)] {
+    for number in 0..2 + rng.below(10) {
+      size = tenths(smallest + rng.below(10) * 5)
+      stock.add(kind, Piece { number, color: Color.all[rng.below(2)], size })
+    }
+  }
+
+  var yard = Yard.matched(stock)
+  for _ in 0..rng.below(10) {
+    pair = yard.suggested.get(rng.below(4)) else continue
+    yard.apply(if rng.below(4) == 0 { :confirm(pair) } else { :reject(pair) })
+  }
+
+  yard
+}
+
+test "any lid in a rescue range rescues one tank of its color, and costs no tank its lid" (
+  seed: u32,
+) {
+  var rng = random.new(seed)
+  before = random_yard(edit rng)
+  waiting = leftovers(before, :tank)
+  for tank in waiting {
+    range = rescue(tank, usual_clearance) else panic("it can be rescued")
+    for size in range.smallest.units..=range.largest.units by 5 {
+      var after = copy before
+      after.apply(:add(:lid, Piece { number: 99, color: tank.color, size: tenths(size) }))
+      still = leftovers(after, :tank)
+      expect still.all(other => waiting.has(other))
+      expect waiting.filter(other => not still.has(other)).map(it => it.color) == [tank.color]
+    }
+  }
+}
+
+test "a rescue lid that suits two leftover tanks goes to the one that it fits better" {
+  var yard = Yard.matched(stock_of([451.0, 450.0], []))
+  yard.apply(:add(:lid, black(1, 448.0)))
+  expect numbers(yard.suggested) == [(2, 1)]
+}
+
+test "a rescue lid may free a lid for another leftover tank, if the fits are then more even" {
+  var stock = stock_of([451.0, 450.0, 451.5], [449.5])
+  stock.reject(Pair { tank: black(1, 451.0), lid: black(1, 449.5) })
+  var yard = Yard.matched(stock)
+  expect numbers(yard.suggested) == [(2, 1)]
+
+  // This is in the range of tank 1, and not in that of tank 3.
+  yard.apply(:add(:lid, black(2, 448.0)))
+  expect numbers(yard.suggested) == [(2, 2), (3, 1)]
+}
+
+test "a lid that he rejected and removed is no rescue when it's entered again" {
+  var yard = Yard.matched(stock_of([450.0], [449.0]))
+  pair = copy yard.suggested[0]
+  yard.apply(:reject(pair))
+  yard.apply(:remove(:lid, pair.lid))
+  yard.apply(:add(:lid, pair.lid))
+  expect leftovers(yard, :tank) == [pair.tank]
+}
