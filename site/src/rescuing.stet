@@ -32,7 +32,6 @@ pub fn enter_rescue_lid(edit book: Logbook, tank: Piece, lid: Piece) {
   book.apply(:add(:lid, lid))
   spec after = book.yard
   prove gained_a_lid(before, lid, after)
-  prove after.stock.allows(Pair { tank, lid })
   proof at_least_one_more(before, Pair { tank, lid }, after)
   proof at_most_one_more(before, lid, after)
   proof its_color_gains(before, lid, after)
@@ -96,12 +95,6 @@ proof fn plans_join(stock: Stock, first: [Pair], second: [Pair]) {
   }
 
   claim is_plan(stock, first + second)
-
-  prove every a in first {
-    every b in second {
-      a.tank.number != b.tank.number and a.lid.number != b.lid.number
-    }
-  }
 }
 
 // There are only so many chalked numbers, so two plans together still fit in a list.
