@@ -11,6 +11,7 @@ const screens = [
   { width: 768, height: 1024, chalk: 120, words: 40 },
   { width: 1024, height: 600, chalk: 120, words: 32 },
   { width: 600, height: 960, chalk: 120, words: 32 },
+  { width: 412, height: 915, chalk: 90, words: 26 },
   { width: 390, height: 800, chalk: 90, words: 26 },
 ];
 
