@@ -11,7 +11,8 @@ table Verdict | label: Str {
   fits        | "Fits"
 }
 
-data Answer { pair: Pair, verdict: Verdict }
+// An answer that was refused has no verdict to show.
+data Answer { pair: Pair, verdict: Verdict? }
 
 pub view Matching() {
   var answered: Answer? = none
@@ -21,8 +22,12 @@ pub view Matching() {
   action answer(pair: Pair, verdict: Verdict) {
     skip if running
 
-    workday.apply_or_say_why(if verdict == :fits { :confirm(pair) } else { :reject(pair) })
     @answered = Answer { pair, verdict }
+    workday.apply(if verdict == :fits { :confirm(pair) } else { :reject(pair) }) catch _ {
+      @answered = Answer { pair, verdict: none }
+      workday.say_out_of_date()
+    }
+
     await sleep(700ms)
     @answered = none
   }

@@ -63,3 +63,19 @@ test "two tabs work on the same yard" {
   press(first, "Undo")
   expect instruction(second) == "Put black lid 26 on black tank 2"
 }
+
+test "an answer that another tab has forestalled is refused, and isn't stamped as given" {
+  (tab, other) = (open_sample(), open_tab("/", browser: "other"))
+  for button in ["Try the sample yard", "Doesn't Fit"] { press(other, button) }
+  tab.store(:unsent, "yard", other.stored(:unsent, "yard"), is_heard: false)
+  tab.click("Fits")
+  expect tab.is_visible("The yard was changed in another tab. Please look again.")
+  expect tab.stored(:unsent, "yard") == other.stored(:unsent, "yard")
+  expect tab.texts(css(".stamp")) == []
+
+  // A glove's second landing still doesn't answer for the pair that comes up next.
+  press(tab, "Fits")
+  expect instruction(tab) == "Put green lid 28 on green tank 1"
+  tab.click("Fits")
+  expect tab.texts(css(".stamp")) == ["Fits!"]
+}
