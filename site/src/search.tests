@@ -66,3 +66,59 @@ test "a hundred tanks of one color each get the lid that was made for them" {
   chosen = choose(candidates_for(openings, lids), [])
   expect chosen.size == 100 and chosen.all(pair => pair.gap() == 1.5)
 }
+
+// One step of a way to change a plan. It makes a pair at that gap, breaks one, or does neither.
+data Move { from: Int, to: Int, gap: Int = 0, pairs: Int = 0 }
+
+// Whether as many pairs could fit more evenly. Any other plan of that size differs from this one by
+// rings of moves, so this looks for a ring that gains, by Bellman and Ford's method. A tank is at
+// its number, which is under 50, a lid is 50 further on, and 0 and 50 stand for being left over.
+fn can_be_evened(candidates: [Pair], plan: [Pair]) -> Bool {
+  var moves = List<Move>()
+  for pair in candidates {
+    (tank, lid) = (Int(pair.tank.number), 50 + pair.lid.number)
+    gap = pair.tank.size.units - pair.lid.size.units
+    if plan.has(pair) {
+      moves.push(Move { from: lid, to: tank, gap, pairs: -1 })
+      moves.extend([Move { from: tank, to: 0 }, Move { from: 50, to: lid }])
+    } else {
+      moves.push(Move { from: tank, to: lid, gap, pairs: 1 })
+      if plan.all(it => it.tank != pair.tank) { moves.push(Move { from: 0, to: tank }) }
+      if plan.all(it => it.lid != pair.lid) { moves.push(Move { from: lid, to: 50 }) }
+    }
+  }
+
+  // Each tally counts the pairs at each gap, from 3.0 mm down. Only a ring can keep them falling.
+  var tallies = List.filled(100, List.filled(31, 0))
+  for _ in 0..=100 {
+    var has_fallen = false
+    for move in moves {
+      var tally = copy tallies[move.from]
+      tally[30 - move.gap] += move.pairs
+      if tally < tallies[move.to] { (tallies[move.to], has_fallen) = (tally, true) }
+    }
+
+    if not has_fallen { return false }
+  }
+
+  true
+}
+
+test "the search for a ring finds fault with just the plans that could be more even" {
+  candidates = candidates_for([450.0, 451.0, 451.5], [449.5, 448.0, 449.0])
+  plans = all_plans(candidates)
+  for plan in plans {
+    expect can_be_evened(candidates, plan)
+      == plans.any(other => other.size == plan.size and grade(other) < grade(plan))
+  }
+}
+
+test "in a yard of up to 49 tanks, no ring of swaps would even out the fits" (seed: u32) {
+  var rng = random.new(seed)
+  (spread, rarity) = (20 + rng.below(200), 1 + rng.below(4))
+  openings = List.filled_by(20 + rng.below(30), _ => tenths(4500 + rng.below(spread)))
+  lids = List.filled_by(20 + rng.below(30), _ => tenths(4480 + rng.below(spread)))
+  candidates = candidates_for(openings, lids).filter(_ => rng.below(rarity) == 0)
+  chosen = choose(candidates, choose(candidates.filter(_ => rng.below(2) == 0), []))
+  expect not can_be_evened(candidates, chosen)
+}
