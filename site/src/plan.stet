@@ -10,6 +10,25 @@ pub fn is_plan(stock: Stock, pairs: [Pair]) -> Bool {
   share_nothing(pairs) and pairs.all(pair => stock.allows(pair))
 }
 
+// "The most pairs" would mean little if `is_plan` turned down a fair pairing. So this says what's
+// fair without the functions that the matcher uses.
+pub proof fn a_fair_pairing_is_a_plan(stock: Stock, pairs: [Pair]) {
+  require every pair in pairs {
+    stock.tanks.has(pair.tank)
+      and stock.lids.has(pair.lid)
+      and pair.tank.color == pair.lid.color
+      and stock.clearance.tightest <= pair.tank.size - pair.lid.size <= stock.clearance.loosest
+      and not stock.rejected.has(pair)
+      and every fitted in stock.fitted { fitted.tank != pair.tank and fitted.lid != pair.lid }
+  }
+
+  require every i, a in pairs {
+    every j, b in pairs { i == j or (a.tank != b.tank and a.lid != b.lid) }
+  }
+
+  claim is_plan(stock, pairs)
+}
+
 // Pairs up the pieces that aren't fitted yet, in the order of the tanks' numbers.
 pub fn best_plan(stock: Stock, previous: [Pair]) -> List<Pair> {
   claim is_plan(stock, result)
