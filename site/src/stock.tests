@@ -56,3 +56,19 @@ test "a piece that's given its right number leaves no rejection behind for the w
   stock.add(kind, first.piece(kind))
   expect stock.allows(first)
 }
+
+test "a rejection outlasts the shipping of another piece that had the same number" {
+  var stock = two_of_each()
+  stock.reject(first)
+  kind = each(Kind.tank, Kind.lid)
+  stock.remove(kind, first.piece(kind))
+
+  other = Pair { tank: green(7, 600.0), lid: green(7, 599.0) }
+  shipped = other.corrected(kind, other.piece(kind), Piece { ..other.piece(kind), number: 1 })
+  for its_kind in Kind.all { stock.add(its_kind, shipped.piece(its_kind)) }
+  stock.confirm(shipped)
+  stock.ship()
+
+  stock.add(kind, first.piece(kind))
+  expect not stock.allows(first)
+}
