@@ -55,8 +55,7 @@ pub fn Facts.after(self, change: Change, offered: [Pair]) -> Facts? {
       for gone in @fitted {
         next.pieces.swap_remove((:tank, gone.tank))
         next.pieces.swap_remove((:lid, gone.lid))
-        next.rejected.retain(it => it.tank.number != gone.tank.number)
-        next.rejected.retain(it => it.lid.number != gone.lid.number)
+        next.rejected.retain(it => it.tank != gone.tank and it.lid != gone.lid)
       }
     }
     :clear => next = Facts { clearance: @clearance }

@@ -64,7 +64,7 @@ spec fn is_rejected_after(before: Stock, change: Change, pair: Pair) -> Bool {
       or (pair.tank == now and before.rejected.has(Pair { ..pair, tank: was }))
     :correct(:lid, was, now) => (was_rejected and pair.lid != was)
       or (pair.lid == now and before.rejected.has(Pair { ..pair, lid: was }))
-    :ship => was_rejected and not names_a_fitted_piece(before, pair)
+    :ship => was_rejected and not has_a_fitted_piece(before, pair)
     :clear => false
     else => was_rejected
   }
@@ -93,7 +93,7 @@ pub spec fn keeps_rejections(before: Stock, change: Change, after: Stock) -> Boo
   every pair in before.rejected {
     match change {
       :clear | :load_sample => true
-      :ship => after.rejected.has(pair) or names_a_fitted_piece(before, pair)
+      :ship => after.rejected.has(pair) or has_a_fitted_piece(before, pair)
       :correct(:tank, was, tank) if pair.tank == was => after.rejected.has(Pair { ..pair, tank })
       :correct(:lid, was, lid) if pair.lid == was => after.rejected.has(Pair { ..pair, lid })
       else => after.rejected.has(pair)
@@ -119,8 +119,6 @@ spec fn is_loose(stock: Stock, kind: Kind, piece: Piece) -> Bool {
   }
 }
 
-spec fn names_a_fitted_piece(stock: Stock, pair: Pair) -> Bool {
-  any fitted in stock.fitted {
-    fitted.tank.number == pair.tank.number or fitted.lid.number == pair.lid.number
-  }
+spec fn has_a_fitted_piece(stock: Stock, pair: Pair) -> Bool {
+  any fitted in stock.fitted { fitted.tank == pair.tank or fitted.lid == pair.lid }
 }
