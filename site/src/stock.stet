@@ -107,7 +107,7 @@ pub fn Stock.ship(edit self) {
     lids: @lids.filter(lid => not @is_fitted(:lid, lid)),
     clearance: @clearance,
     rejected: @rejected.filter(
-      it => not @is_fitted(:tank, it.tank) and not @is_fitted(:lid, it.lid)
+      it => @fitted.all(gone => gone.tank != it.tank and gone.lid != it.lid)
     ),
   }
 }
