@@ -99,3 +99,35 @@ test "his answers hold once entering the pieces has filled the logbook" {
   expect figures(tab) == "25 | 25 | 0.5–3.0 mm | 22 to try | 2 fitted | 1 tank"
   expect instruction(tab) == "Put black lid 4 on black tank 4"
 }
+
+// Gives these answers in the sample yard, and saves them as if `tab` were frozen and didn't hear.
+fn answer_unheard(tab: BrowserTab, answers: [Str]) {
+  other = open_tab("/", browser: "other")
+  press(other, "Try the sample yard")
+  for answer in answers { press(other, answer) }
+  tab.store(:unsent, "yard", other.stored(:unsent, "yard"), is_heard: false)
+}
+
+test "a tab that missed another's answer doesn't ship more pairs than it asked about" {
+  tab = open_sample()
+  press(tab, "Fits")
+  go_to(tab, "Pairs")
+  answer_unheard(tab, ["Fits", "Fits"])
+  press(tab, "Ship fitted pairs")
+  expect tab.is_visible("Ship 1 fitted pair?")
+  press(tab, "Ship")
+  expect figures(tab) == "16 | 16 | 0.5–3.0 mm | 11 to try | 2 fitted | 3 tanks"
+  expect tab.is_visible("The yard was changed in another tab. Please look again.")
+}
+
+test "Undo doesn't take back a rejection that its tab hasn't shown" {
+  tab = open_sample()
+  press(tab, "Fits")
+  answer_unheard(tab, ["Fits", "Doesn't Fit"])
+  expect news(tab) == "Lid 24 fits tank 1."
+  press(tab, "Undo")
+  expect news(tab) == "Lid 26 doesn't fit tank 2."
+  expect tab.is_visible("The yard was changed in another tab. Please look again.")
+  press(tab, "Undo")
+  expect news(tab) == "Undone: Lid 26 doesn't fit tank 2."
+}
