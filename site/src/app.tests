@@ -131,3 +131,29 @@ test "Undo doesn't take back a rejection that its tab hasn't shown" {
   press(tab, "Undo")
   expect news(tab) == "Undone: Lid 26 doesn't fit tank 2."
 }
+
+test "no button changes a yard that its tab hasn't shown" {
+  set_time_limit(120s)
+  ways: List<(Str, List<Str>)> = [
+    ("Match", ["Fits"]),
+    ("Match", ["Doesn't Fit"]),
+    ("Match", ["Undo"]),
+    ("Match", ["New yard", "Start an empty yard"]),
+    ("Match", ["New yard", "Open the sample yard"]),
+    ("Tanks", ["Next", "9", "Add tank"]),
+    ("Lids", ["Change lid 36", "Remove"]),
+    ("Clearance", ["Up to 3.5 mm 14 pairs"]),
+    ("Pairs", ["Take apart tank 1"]),
+    ("Pairs", ["Ship fitted pairs", "Ship"]),
+  ]
+
+  (screen, buttons) = ways[each(0..10)]
+  tab = open_sample()
+  press(tab, "Fits")
+  go_to(tab, screen)
+  answer_unheard(tab, ["Fits", "Skip", "Fits"])
+  newest = tab.stored(:unsent, "yard")
+  for button in buttons { press(tab, button) }
+  expect tab.stored(:unsent, "yard") == newest and news(tab) == "Lid 23 fits tank 3."
+  expect tab.is_visible("The yard was changed in another tab. Please look again.")
+}
