@@ -2,6 +2,7 @@
 import json { Json }
 import ./pieces { ChalkNumber }
 import ./promises
+import ./stock { Refusal }
 import ./yard { Change, Yard }
 
 // Each step is a whole yard, and a browser has room for only a few megabytes.
@@ -19,6 +20,11 @@ pub type Logbook { pub readonly yard: Yard, pub readonly steps: List<Step> = [] 
 pub Logbook is Json
 
 pub fn Logbook.new() -> Logbook { Logbook { yard: Yard() } }
+
+// A frozen tab doesn't hear another's saves, so the book that he has seen may not be the newest.
+pub fn Logbook.check_seen(self, seen: Logbook) {
+  if @yard != seen.yard or @steps.last() != seen.steps.last() { fail Refusal.out_of_date }
+}
 
 pub fn Logbook.apply(edit self, change: Change) {
   claim if fails { self == old self } else { @steps.last() == Step { change, before: old @yard } }

@@ -41,7 +41,12 @@ pub live news = if @undone is some(change) {
 pub fn show(next: Screen) { @screen = next }
 
 pub fn apply(change: Change) {
-  @saved.change(it => it.apply(change))
+  seen = @saved.value
+  @saved.change(it => {
+    it.check_seen(seen)
+    it.apply(change)
+  })
+
   @undone = none
 }
 
@@ -55,7 +60,15 @@ pub fn say_out_of_date() { toasts.show(wording.out_of_date, kind: :warning) }
 pub action undo() {
   skip if running
 
-  @undone = @saved.change(it => it.undo())
+  seen = @saved.value
+  @undone = @saved.change(it => {
+    it.check_seen(seen)
+    it.undo()
+  }) catch _ {
+    say_out_of_date()
+    none
+  }
+
   await sleep(glove_bounce)
 }
 
