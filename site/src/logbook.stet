@@ -5,8 +5,10 @@ import ./promises
 import ./stock { Refusal }
 import ./yard { Change, Yard }
 
-// Each step is a whole yard, and a browser has room for only a few megabytes.
 const max_steps = 50
+
+// Each step is a whole yard, and a browser has room for only about 5 MB.
+const max_bulk = 100_000
 
 pub data Step { change: Change, before: Yard }
 
@@ -20,6 +22,17 @@ pub type Logbook { pub readonly yard: Yard, pub readonly steps: List<Step> = [] 
 pub Logbook is Json
 
 pub fn Logbook.new() -> Logbook { Logbook { yard: Yard() } }
+
+// How many times a piece is written out when the yard is saved.
+fn bulk(yard: Yard) -> Int {
+  stock = yard.stock
+  pairs = stock.fitted.size + stock.rejected.size + yard.suggested.size
+  stock.tanks.size + stock.lids.size + 2 * pairs
+}
+
+fn has_room(yard: Yard, steps: [Step]) -> Bool {
+  steps.size <= max_steps and bulk(yard) + steps.sum(step => bulk(step.before)) <= max_bulk
+}
 
 // A frozen tab doesn't hear another's saves, so the book that he has seen may not be the newest.
 pub fn Logbook.check_seen(self, seen: Logbook) {
@@ -42,6 +55,9 @@ pub fn Logbook.apply(edit self, change: Change) {
   }
 
   claim if succeeds { promises.has_most_pairs(@yard) }
+
+  // The earlier steps never crowd the yard out of storage.
+  claim if succeeds { has_room(@yard, @steps) or @steps.size == 1 }
 
   // The earlier steps are kept, apart from the oldest of a full book.
   claim if succeeds {

@@ -1,7 +1,8 @@
 import random
 import ./helpers { all_plans, black, grade, stock_of, tenths }
 import ./model { Facts, facts_of }
-import ./pieces { Clearance, Color, Kind, Piece }
+import ./pieces { Clearance, Color, Kind, Pair, Piece }
+import ./stock { Stock }
 
 fn random_piece(edit rng: random.Rng) -> Piece {
   color = if rng.below(5) == 0 { Color.green } else { Color.black }
@@ -91,6 +92,25 @@ test "the last fifty changes can be undone" {
   for number in 1..=53 { book.apply(:add(:tank, black(number, 450.0))) }
   while book.undo() is not none {}
   expect book.yard.stock.tanks.size == 3
+}
+
+test "a book that has room fits in a browser's storage, whatever its yard is full of" {
+  (count, state) = (each(1, 400, 1000), each("spare", "suggested", "fitted", "rejected"))
+  var stock = Stock(Clearance { tightest: 0.0, loosest: 0.0 })
+  for i in 0..count {
+    tank = black(9000 + i, tenths(19000 + i))
+    lid = Piece { ..tank, color: if state == "spare" { :white } else { :black } }
+    stock.add(:tank, tank)
+    stock.add(:lid, lid)
+    if state == "fitted" { stock.confirm(Pair { tank, lid }) }
+    if state == "rejected" { stock.reject(Pair { tank, lid }) }
+  }
+
+  yard = Yard.matched(stock)
+  var steps = List.filled(50, Step { change: :ship, before: yard })
+  while not has_room(yard, steps) { _ = steps.pop() }
+  expect json.encode(Logbook { yard, steps }).size < 4_500_000
+  expect (steps.size == 50) == (count <= 400)
 }
 
 test "a saved yard that breaks a rule isn't read" {
