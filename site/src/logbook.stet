@@ -59,15 +59,32 @@ pub fn Logbook.apply(edit self, change: Change) {
   // The earlier steps never crowd the yard out of storage.
   claim if succeeds { has_room(@yard, @steps) or @steps.size == 1 }
 
-  // The earlier steps are kept, apart from the oldest of a full book.
+  // Only the oldest steps are dropped, and none that there's room for.
   claim if succeeds {
-    @steps[..@steps.size - 1] == (old @steps)[if old @steps.size < 50 { 0 } else { 1 }..]
+    all = old @steps + [Step { change, before: old @yard }]
+    dropped = all.size - @steps.size
+    dropped >= 0
+      and @steps == all[dropped..]
+      and (dropped == 0 or not has_room(@yard, all[dropped - 1..]))
   }
 
   before = copy @yard
   @yard.apply(change)
-  if @steps.size >= max_steps { _ = @steps.remove(0) }
   @steps.push(Step { change, before })
+  @steps.remove_range(0, first_to_keep(@yard, @steps))
+}
+
+// The latest step is always kept, so that an answer can be undone in any yard.
+fn first_to_keep(yard: Yard, steps: [Step]) -> Size {
+  proved require steps.size > 0
+  claim result < steps.size and (has_room(yard, steps[result..]) or result == steps.size - 1)
+  claim result == 0 or not has_room(yard, steps[result - 1..])
+
+  for first in 0..steps.size - 1 {
+    if has_room(yard, steps[first..]) { return first }
+  }
+
+  steps.size - 1
 }
 
 // Returns the change that it took back.
