@@ -52,3 +52,21 @@ test "an empty yard has nothing left over" {
   go_to(tab, "Left over")
   expect tab.texts(css("h1, h2")) == ["There are no tanks yet"]
 }
+
+test "a tank says which of its sizes another leftover tank might get" {
+  tab = open_tab("/")
+  go_to(tab, "Tanks")
+  for size in ["451", "450", "600"] { enter(tab, "", size) }
+  go_to(tab, "Left over")
+  expect tab.texts(css(".rescue")) == [
+    "Needs a black lid of 448.0–450.5 mm Under 449.6 mm, it may go to another tank.",
+    "Needs a black lid of 447.0–449.5 mm",
+    "Needs a black lid of 597.0–599.5 mm",
+  ]
+
+  (size, still_waiting) = each(("449.5", "Tank 1"), ("449.6", "Tank 2"))
+  go_to(tab, "Lids")
+  enter(tab, "", size)
+  go_to(tab, "Left over")
+  expect tab.texts(css(".tanks h2")) == [still_waiting, "Tank 3"]
+}
