@@ -3,12 +3,12 @@ import ./helpers { black, numbers, stock_of, tenths }
 import ./pieces { Color, Kind, usual_clearance }
 import ./stock { Stock }
 
-// A crowded yard in two colors, partway through the afternoon.
-fn random_yard(edit rng: random.Rng) -> Yard {
+// A crowded yard in two colors, partway through the afternoon. Its sizes are `step` tenths apart.
+fn random_yard(edit rng: random.Rng, step: Int = 5) -> Yard {
   var stock = Stock()
   for (kind, smallest) in [(Kind.tank, 4500), (Kind.lid, 4480)] {
     for number in 0..2 + rng.below(10) {
-      size = tenths(smallest + rng.below(10) * 5)
+      size = tenths(smallest + rng.below(10) * step)
       stock.add(kind, Piece { number, color: Color.all[rng.below(2)], size })
     }
   }
@@ -36,6 +36,23 @@ test "any lid in a rescue range rescues one tank of its color, and costs no tank
       still = leftovers(after, :tank)
       expect still.all(other => waiting.has(other))
       expect waiting.filter(other => not still.has(other)).map(it => it.color) == [tank.color]
+    }
+  }
+}
+
+test "a size that's shown with no warning rescues that very tank, or one that's just like it" (
+  seed: u32,
+) {
+  var rng = random.new(seed)
+  before = random_yard(edit rng, step: [1, 5, 13][rng.below(3)])
+  waiting = leftovers(before, :tank)
+  for tank in waiting {
+    range = rescue(tank, usual_clearance) else panic("it can be rescued")
+    for size in range.smallest.units..=range.largest.units {
+      var after = copy before
+      after.apply(:add(:lid, Piece { number: 99, color: tank.color, size: tenths(size) }))
+      rescued = waiting.filter(other => after.pair_of(:tank, other) is not none)
+      expect rescued.map(it => (it.color, it.size)) == [(tank.color, tank.size)]
     }
   }
 }
