@@ -33,6 +33,39 @@ pub fn rescue(tank: Piece, clearance: Clearance) -> Rescue? {
   Rescue { smallest: Diameter.of(tank.size - clearance.loosest) else 0.1, largest }
 }
 
+// A lid that a smaller tank could take may rescue some other tank, if the fits are then more even.
+// Returns the size from which that can't happen, or none if it can't in any of the rescue range.
+pub fn contested_under(yard: Yard, tank: Piece) -> Diameter? {
+  clearance = yard.stock.clearance
+  range = try rescue(tank, clearance)
+  others = rivals(yard, tank).filter(other => other.size != tank.size)
+  if others.all(other => yard.suggested.any(pair => pair.tank == other)) { return none }
+
+  next_smaller = try others.map(other => other.size).filter(size => size < tank.size).max()
+  its_largest = next_smaller - clearance.tightest
+  if its_largest < range.smallest { return none }
+  Diameter.of(its_largest + 0.1) else panic("it's no larger than the tank")
+}
+
+// The unfitted tanks that could want the same lids as this one, or as one of those, and so on.
+fn rivals(yard: Yard, tank: Piece) -> List<Piece> {
+  span = yard.stock.clearance.loosest - yard.stock.clearance.tightest
+  by_size = yard.stock.tanks
+    .filter(other => other.color == tank.color and not yard.stock.is_fitted(:tank, other))
+    .sorted_by(other => other.size.units)
+
+  var low = tank.size, high = tank.size
+  for other in reverse by_size {
+    if low - span <= other.size < low { low = other.size }
+  }
+
+  for other in by_size {
+    if high < other.size <= high + span { high = other.size }
+  }
+
+  by_size.filter(other => low <= other.size <= high)
+}
+
 // Returns none if there's no spare lid of the tank's color.
 pub fn nearest_spare(yard: Yard, tank: Piece) -> (Piece, Miss)? {
   spares = leftovers(yard, :lid).filter(lid => lid.color == tank.color)

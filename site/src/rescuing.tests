@@ -1,5 +1,6 @@
 import random
 import ./helpers { black, numbers, stock_of, tenths }
+import ./leftovers { contested_under }
 import ./pieces { Color, Kind, usual_clearance }
 import ./stock { Stock }
 
@@ -48,7 +49,9 @@ test "a size that's shown with no warning rescues that very tank, or one that's 
   waiting = leftovers(before, :tank)
   for tank in waiting {
     range = rescue(tank, usual_clearance) else panic("it can be rescued")
-    for size in range.smallest.units..=range.largest.units {
+    smallest = contested_under(before, tank) else range.smallest
+    expect range.smallest <= smallest <= range.largest
+    for size in smallest.units..=range.largest.units {
       var after = copy before
       after.apply(:add(:lid, Piece { number: 99, color: tank.color, size: tenths(size) }))
       rescued = waiting.filter(other => after.pair_of(:tank, other) is not none)

@@ -1,6 +1,6 @@
 // Each leftover tank with the lid that would rescue it, and then the spare lids.
 import icons { Icon }
-import ../leftovers { leftovers, rescue }
+import ../leftovers { contested_under, leftovers, rescue }
 import ../parts/drawings { Swatch, TankDrawing }
 import ../pieces { Piece }
 import ../wording
@@ -49,6 +49,9 @@ view Tank(tank: Piece) {
       if rescue(tank, workday.yard.stock.clearance) is some(range) {
         <p>"Needs a {tank.color.name} lid of"</p>
         <p><strong>"{range.smallest}–{range.largest}"</strong>" mm"</p>
+        if contested_under(workday.yard, tank) is some(size) {
+          <p>"Under {size} mm, it may go to another tank."</p>
+        }
       } else {
         <p>"No lid is small enough. Check the opening's size."</p>
       }
