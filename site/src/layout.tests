@@ -1,6 +1,6 @@
 // These run in Chromium, since they need real layout.
-import test_tabs { css }
-import ./steps { go_to, open_sample }
+import test_tabs { BrowserTab, css, wait }
+import ./steps { go_to, open_sample, press }
 
 with test_tabs
 
@@ -26,4 +26,34 @@ test "on a tablet or a phone, the answers and the pad are in sight, and nothing 
 test "pressing things at random doesn't break the page" {
   set_time_limit(120s)
   open_sample().run_random_steps(80)
+}
+
+test "a glove that lands twice on Start an empty yard doesn't type on the pad that comes up" {
+  tab = open_sample()
+  tab.resize(768, 1024)
+  press(tab, "New yard")
+  tab.point_at("Start an empty yard", 300.0, 30.0)
+  land(tab, times: 2)
+  expect tab.value("Tank number") == ""
+}
+
+test "a glove that lands twice on Take apart parts one pair" {
+  tab = open_sample()
+  for _ in 0..2 { press(tab, "Fits") }
+  go_to(tab, "Pairs")
+  for _ in 0..2 { press(tab, "State") }
+  tab.point_at("Take apart tank 1", 30.0, 30.0)
+  land(tab, times: 2)
+  expect tab.texts(css("h1")) == ["13 pairs, 1 fitted"]
+}
+
+// Presses whatever is under the pointer.
+fn land(tab: BrowserTab, times: Int = 1) {
+  for _ in 0..times {
+    tab.pointer_down()
+    tab.pointer_up()
+    wait(100ms)
+  }
+
+  wait(1s)
 }
