@@ -3,6 +3,7 @@ import site
 import widgets/dialog
 import widgets/tabs
 import widgets/toasts
+import ./glove
 import ./leftovers { leftovers }
 import ./logbook { Logbook }
 import ./parts/new_yard { NewYard }
@@ -27,7 +28,9 @@ claim never uses Logbook.apply except [workday.apply]
 claim never uses Logbook.undo except [workday.undo]
 claim never uses Storage.set except [workday.apply, workday.undo, workday.skip, workday.try_now]
 
-view Page() {
+view Page() { <glove.Steadied><Frame/></glove.Steadied> }
+
+view Frame() {
   <div class="page light">
     <tabs.Tabs
       id="screens"

@@ -1,5 +1,6 @@
 // A form of two numbers, with the pad that types them. A keyboard works too.
 import icons { Icon }
+import ../glove
 import ../typing { Field, Key, Mistake, Typed, max_characters }
 import ../workday { glove_bounce }
 
@@ -20,6 +21,7 @@ pub view PadForm(
   children: view(),
 ) {
   fn press(key: Key) {
+    glove.allow_repeat()
     field = @draft.field
     @draft.typed.press(field, key)
     @draft.message = ""
