@@ -31,6 +31,26 @@ test "the next piece has the same color and the next number, unless he says othe
   expect news(tab) == "Added green tank 18, 451.0 mm."
 }
 
+test "correcting an old piece doesn't renumber the one that he's halfway through" {
+  tab = open_tanks()
+  for number in ["6", "101"] { enter(tab, number, "450") }
+  key_in(tab, "")
+  press(tab, "Change tank 6")
+  enter(tab, "", "451")
+  key_in(tab, "452")
+  expect news(tab) == "Added black tank 102, 452.0 mm."
+}
+
+test "a reload doesn't turn the next green tank black" {
+  tab = open_tanks()
+  tab.click("Green")
+  enter(tab, "17", "450")
+  tab.reload()
+  go_to(tab, "Tanks")
+  enter(tab, "", "451")
+  expect news(tab) == "Added green tank 18, 451.0 mm."
+}
+
 test "a number that's taken and a missed point are caught, and can be mended" {
   tab = open_tanks()
   enter(tab, "5", "450")
