@@ -73,6 +73,11 @@ pub fn Stock.remove(edit self, kind: Kind, piece: Piece) {
 
 // A corrected piece is still the same lump of plastic, so it takes its rejections with it.
 pub fn Stock.correct(edit self, kind: Kind, was: Piece, now: Piece) {
+  // It keeps its place too, since the next piece's number and color go by the latest one.
+  claim if succeeds {
+    @pieces(kind) == (old @pieces(kind)).map(piece => if piece == was { now } else { piece })
+  }
+
   claim if succeeds {
     @rejected == (old @rejected).map(pair => pair.corrected(kind, was, now))
   }

@@ -51,6 +51,29 @@ test "a reload doesn't turn the next green tank black" {
   expect news(tab) == "Added green tank 18, 451.0 mm."
 }
 
+test "whatever he does between two lids, the second follows on from the first" {
+  set_time_limit(120s)
+  tab = open_sample()
+  go_to(tab, "Lids")
+  tab.click("White")
+  enter(tab, "100", "9")
+  errands: List<List<Str>> = [
+    ["Change lid 36", "Remove"],
+    ["Change lid 29", "Remove", "Undo"],
+    ["Match 13 to try", "Fits", "Doesn't Fit"],
+    ["Pairs 1 fitted", "Ship fitted pairs", "Ship"],
+    ["New yard", "Start an empty yard", "Undo"],
+  ]
+
+  for i, errand in errands {
+    for button in errand { press(tab, button) }
+    if i % 2 == 1 { tab.reload() }
+    go_to(tab, "Lids")
+    enter(tab, "", "9")
+    expect news(tab) == "Added white lid {101 + i}, 9.0 mm."
+  }
+}
+
 test "a number that's taken and a missed point are caught, and can be mended" {
   tab = open_tanks()
   enter(tab, "5", "450")
