@@ -63,8 +63,7 @@ pub fn Stock.add(edit self, kind: Kind, piece: Piece) {
 
 // The piece's rejections are kept, so they still hold if it's entered again just as it was.
 pub fn Stock.remove(edit self, kind: Kind, piece: Piece) {
-  if not @pieces(kind).has(piece) { fail Refusal.out_of_date }
-  if @is_fitted(kind, piece) { fail Refusal.is_fitted }
+  @check_loose(kind, piece)
   match kind {
     :tank => @tanks.retain(tank => tank != piece)
     :lid => @lids.retain(lid => lid != piece)
@@ -83,9 +82,19 @@ pub fn Stock.correct(edit self, kind: Kind, was: Piece, now: Piece) {
   }
 
   if now.number != was.number and @has_number(kind, now.number) { fail Refusal.number_taken }
-  @remove(kind, was)
-  @add(kind, now)
+  @check_loose(kind, was)
+  corrected = @pieces(kind).map(piece => if piece.number == was.number { now } else { piece })
+  match kind {
+    :tank => @tanks = corrected
+    :lid => @lids = corrected
+  }
+
   @rejected = @rejected.map(pair => pair.corrected(kind, was, now))
+}
+
+fn Stock.check_loose(self, kind: Kind, piece: Piece) {
+  if not @pieces(kind).has(piece) { fail Refusal.out_of_date }
+  if @is_fitted(kind, piece) { fail Refusal.is_fitted }
 }
 
 pub fn Stock.set_clearance(edit self, clearance: Clearance) { @clearance = clearance }

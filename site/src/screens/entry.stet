@@ -8,7 +8,7 @@ import ../workday
 
 // These outlast the screen, so a look at another tab doesn't lose a half-typed piece.
 var drafts = Kind.all.map(_ => Draft {})
-var colors = Kind.all.map(_ => Color.black)
+var colors = Kind.all.map(kind => workday.yard.stock.pieces(kind).last()?.color else Color.black)
 
 pub view Entry(kind: Kind) {
   var changing: Piece? = none
