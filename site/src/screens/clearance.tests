@@ -35,3 +35,12 @@ test "a clearance that's back to front or too wide isn't saved" {
   enter(tab, "4", loosest)
   expect tab.is_visible(message) and tab.is_visible("0.5–3.0 mm")
 }
+
+test "undoing a mistyped clearance brings back the choices around the old one" {
+  tab = open_sample()
+  go_to(tab, "Clearance")
+  before = tab.texts(css(".limit"))
+  enter(tab, "", "35")
+  press(tab, "Undo")
+  expect tab.texts(css(".limit")) == before
+}
