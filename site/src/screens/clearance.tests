@@ -1,3 +1,4 @@
+import random
 import test_tabs { css, open_tab }
 import ../steps { enter, go_to, news, open_sample, press }
 
@@ -43,4 +44,24 @@ test "undoing a mistyped clearance brings back the choices around the old one" {
   enter(tab, "", "35")
   press(tab, "Undo")
   expect tab.texts(css(".limit")) == before
+}
+
+test "his clearance is always among the choices, and pressing one never moves them" {
+  set_time_limit(120s)
+  tab = open_sample()
+  go_to(tab, "Clearance")
+  var rng = random.new(1)
+  for _ in 0..30 {
+    limits = tab.texts(css(".limit"))
+    match rng.below(4) {
+      0 => enter(tab, "", "{1 + rng.below(9)}")
+      1 => {
+        press(tab, css(".limit", text: limits[rng.below(limits.size)]))
+        expect tab.texts(css(".limit")) == limits
+      }
+      else => if tab.is_enabled("Undo") { press(tab, "Undo") }
+    }
+
+    expect tab.count(css(".choices [aria-pressed=true]")) == 1
+  }
 }
