@@ -10,6 +10,8 @@ const steps: List<Millimeters> = [-1.0, -0.5, 0.0, 0.5, 1.0, 2.0]
 // `pairs` includes those that are already fitted.
 pub data Tradeoff { clearance: Clearance, pairs: Int }
 
+pub fn is_offered(loosest: Gap, around: Gap) -> Bool { steps.has(loosest - around) }
+
 pub fn tradeoffs(take stock: Stock, around: Gap) -> List<Tradeoff> {
   tightest = stock.clearance.tightest
   var found = List<Tradeoff>()

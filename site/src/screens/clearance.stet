@@ -1,7 +1,7 @@
 // The screen for setting how tight and how loose a fit may be.
 import ../parts/pad { Draft, PadForm }
 import ../pieces { Clearance }
-import ../tradeoffs { Tradeoff, tradeoffs }
+import ../tradeoffs { Tradeoff, is_offered, tradeoffs }
 import ../typing { Typed, read_clearance }
 import ../workday
 
@@ -19,7 +19,15 @@ pub view ClearanceScreen() {
 
   live allowed = workday.yard.stock.clearance
   live shown = Typed { first: "{@allowed.tightest}", second: "{@allowed.loosest}" }
-  live choices = tradeoffs(workday.yard.stock, @around)
+
+  // Undo, or another tab, may have taken the clearance somewhere else.
+  live middle = if is_offered(@allowed.loosest, @around) { @around } else { @allowed.loosest }
+  live choices = tradeoffs(workday.yard.stock, @middle)
+
+  fn choose(clearance: Clearance) {
+    @around = @middle
+    allow(clearance)
+  }
 
   fn save() {
     clearance = read_clearance(@draft.typed.or_else(@shown))
@@ -39,15 +47,17 @@ pub view ClearanceScreen() {
     </PadForm>
     <div class="choices">
       <h2>"What each limit would give"</h2>
-      for choice in @choices key choice.clearance.loosest.units { <Choice choice={choice}/> }
+      for choice in @choices key choice.clearance.loosest.units {
+        <Choice choice={choice} on.choose={choose(choice.clearance)}/>
+      }
     </div>
   </section>
 }
 
-view Choice(choice: Tradeoff) {
+view Choice(choice: Tradeoff, on.choose) {
   stock = workday.yard.stock
 
-  <button aria-pressed={choice.clearance == stock.clearance} on.click={allow(choice.clearance)}>
+  <button aria-pressed={choice.clearance == stock.clearance} on.click={on.choose()}>
     <span class="limit">"Up to {choice.clearance.loosest} mm"</span>
     <progress aria-hidden="true" max={stock.tanks.size} value={choice.pairs}></progress>
     <span class="count">{choice.pairs.with_noun("pair", "pairs")}</span>
