@@ -24,6 +24,11 @@ test "a mistake names the field that it's in" {
   expect read_piece(Typed { first: "1", second }, :black) fails Mistake { field: :second, .. }
 }
 
+test "a size with a thousands mark isn't read as a thousandth of itself" {
+  second = each("1,200", "1.200")
+  expect read_piece(Typed { first: "1", second }, :black) fails Mistake { field: :second, .. }
+}
+
 test "any piece reads back as it's shown" (piece: Piece) {
   expect read_piece(Typed { first: "{piece.number}", second: "{piece.size}" }, piece.color) == piece
 }
