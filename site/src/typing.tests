@@ -29,6 +29,32 @@ test "a size with a thousands mark isn't read as a thousandth of itself" {
   expect read_piece(Typed { first: "1", second }, :black) fails Mistake { field: :second, .. }
 }
 
+test "of all short texts, just those that plainly spell tenths of a millimeter are read" {
+  var texts: List<Text> = [""]
+  for _ in 0..5 {
+    texts =
+      [""] + texts.flat_map(text => ["0", "4", ".", ",", "e", "+", "-"].map(key => text + key))
+  }
+
+  var meanings = Map<Text, Int>()
+  for whole in texts.filter(text => text.bytes.all(byte => byte.is_digit())) {
+    tenths = (whole.to_int() else 0) * 10
+    for point in [".", ","] {
+      for (ending, more) in [("0", 0), ("00", 0), ("4", 4), ("40", 4)] {
+        meanings["{whole}{point}{ending}"] = tenths + more
+      }
+
+      if whole.is_empty() { continue }
+      meanings[whole] = tenths
+      meanings["{whole}{point}"] = tenths
+    }
+  }
+
+  for text in texts {
+    expect (some(read_millimeters(text, :second).units) catch _ { none }) == meanings.get(text)
+  }
+}
+
 test "any piece reads back as it's shown" (piece: Piece) {
   expect read_piece(Typed { first: "{piece.number}", second: "{piece.size}" }, piece.color) == piece
 }
