@@ -70,8 +70,18 @@ fn read_gap(text: Str, field: Field) -> Gap {
 
 fn read_millimeters(text: Str, field: Field) -> Millimeters {
   spelled = text.trim().replace(",", ".")
-  Millimeters.read(spelled.strip_suffix(".") else spelled)
-    else fail Mistake { field, message: "Enter millimeters, to the nearest tenth." }
+  if is_plain(spelled) and Millimeters.read(spelled.strip_suffix(".") else spelled) is some(size) {
+    return size
+  }
+
+  fail Mistake { field, message: "Enter millimeters, to the nearest tenth." }
+}
+
+// Three digits after a point may be thousands, as in 1.200.
+fn is_plain(number: Str) -> Bool {
+  (whole, after_point) = number.cut('.')
+  fraction = after_point else ""
+  fraction.size < 3 and "{whole}{fraction}".bytes.all(byte => byte.is_digit())
 }
 
 // Pieces tend to be chalked in order, so this is the first free number after the latest one.
