@@ -88,7 +88,8 @@ fn Search.join(edit self, newcomer: Size) {
   while next is some(link) {
     @chosen_for_lid[link.lid] = link
     given_up = replace(edit @chosen_for_tank[link.tank], link) else break
-    next = chains[given_up.lid]?.last
+    earlier = chains[given_up.lid] else panic("the chain came by way of this lid")
+    next = earlier.last
   }
 }
 
@@ -144,7 +145,7 @@ fn Search.nearest(self, chains: [Chain?], is_settled: [Bool]) -> Chain? {
 fn Search.cheapest_swap(self, chains: [Chain]) -> Link? {
   var best: Link? = none, lowest = copy @no_cost
   for chain in chains {
-    loser = @chosen_for_lid[chain.last.lid] else continue
+    loser = @chosen_for_lid[chain.last.lid] else panic("no chain reached a free lid")
     cost = without(chain.cost, loser)
     if cost < lowest { (best, lowest) = (chain.last, cost) }
   }
