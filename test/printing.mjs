@@ -43,8 +43,9 @@ await withPage(async (page) => {
   // This is the width of A4, less its margins.
   await page.send("Emulation.setDeviceMetricsOverride", { width: 718, height: 1047, deviceScaleFactor: 1, mobile: false });
   await page.send("Emulation.setEmulatedMedia", { media: "print" });
-  const cards = tanks.map(({ number, opening }) =>
+  const cards = tanks.map(({ number, opening }, i) =>
     `Tank ${number} Opening ${opening}.0 mm Needs a white lid of ${opening - 3}.0–${opening - 1}.5 mm ` +
+    (i > 0 ? `Under ${opening - 2}.6 mm, it may go to another tank. ` : "") +
     "There's no spare white lid.");
   assert.deepEqual(await page.run(sheet), {
     text: `20 tanks need a lid ${cards.join(" ")} 1 spare lid Lid 7 blue, 450.0 mm`,
