@@ -5,7 +5,7 @@ import ./yard { Yard }
 pub data Rescue { smallest: Diameter, largest: Diameter }
 
 // What's wrong with the spare lid that comes nearest to fitting a leftover tank.
-pub type Miss = too_small(by: Millimeters) | too_big(by: Millimeters) | rejected
+pub type Flaw = too_small(by: Millimeters) | too_big(by: Millimeters) | rejected
 
 pub fn leftovers(yard: Yard, kind: Kind) -> List<Piece> {
   claim every piece: Piece {
@@ -67,13 +67,13 @@ fn rivals(yard: Yard, tank: Piece) -> List<Piece> {
 }
 
 // Returns none if there's no spare lid of the tank's color.
-pub fn nearest_spare(yard: Yard, tank: Piece) -> (Piece, Miss)? {
+pub fn nearest_spare(yard: Yard, tank: Piece) -> (Piece, Flaw)? {
   spares = leftovers(yard, :lid).filter(lid => lid.color == tank.color)
-  misses = spares.map(lid => (lid, miss(Pair { tank, lid }, yard.stock.clearance)))
-  misses.min_by(((_, why)) => why.distance())
+  flaws = spares.map(lid => (lid, flaw(Pair { tank, lid }, yard.stock.clearance)))
+  flaws.min_by(((_, why)) => why.distance())
 }
 
-fn miss(pair: Pair, clearance: Clearance) -> Miss {
+fn flaw(pair: Pair, clearance: Clearance) -> Flaw {
   if pair.gap() > clearance.loosest { return :too_small(pair.gap() - clearance.loosest) }
   if pair.gap() < clearance.tightest { return :too_big(clearance.tightest - pair.gap()) }
 
@@ -81,7 +81,7 @@ fn miss(pair: Pair, clearance: Clearance) -> Miss {
   :rejected
 }
 
-fn Miss.distance(self) -> Millimeters {
+fn Flaw.distance(self) -> Millimeters {
   match self {
     :too_small(amount) | :too_big(amount) => amount
     :rejected => 0.0

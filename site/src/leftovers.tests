@@ -25,14 +25,14 @@ test "a lid from either end of the range rescues each of the sample's leftover t
 test "the nearest spare is the one that misses the clearance by least" {
   tank = black(1, 450.0)
   nearest = nearest_spare(Yard.matched(stock_of([450.0], [450.0, 446.8])), tank)
-  expect nearest == some((black(2, 446.8), Miss.too_small(0.2)))
+  expect nearest == some((black(2, 446.8), Flaw.too_small(0.2)))
   other = nearest_spare(Yard.matched(stock_of([450.0], [446.0, 450.0])), tank)
-  expect other == some((black(2, 450.0), Miss.too_big(0.5)))
+  expect other == some((black(2, 450.0), Flaw.too_big(0.5)))
   expect nearest_spare(Yard.matched(stock_of([450.0], [])), tank) is none
 }
 
 test "a spare that he rejected is named as such" {
   var yard = Yard.matched(stock_of([450.0], [449.6, 448.0]))
   yard.apply(:reject(yard.suggested[0]))
-  expect nearest_spare(yard, black(1, 450.0)) == some((black(2, 448.0), Miss.rejected))
+  expect nearest_spare(yard, black(1, 450.0)) == some((black(2, 448.0), Flaw.rejected))
 }

@@ -27,6 +27,9 @@ pub data Piece { number: ChalkNumber, color: Color, size: Diameter }
 
 pub data Pair { tank: Piece, lid: Piece }
 
+// A piece, by its kind and its number.
+pub data Mark { kind: Kind, number: ChalkNumber }
+
 // The gaps that are allowed, with both ends included.
 pub data Clearance { tightest: Gap, loosest: Gap } where tightest <= loosest
 
@@ -49,6 +52,9 @@ pub fn Pair.piece(self, kind: Kind) -> Piece {
     :lid => @lid
   }
 }
+
+pub fn Piece.mark(self, kind: Kind) -> Mark { Mark { kind, number: @number } }
+pub fn Pair.mark(self, kind: Kind) -> Mark { @piece(kind).mark(kind) }
 
 pub fn Pair.corrected(self, kind: Kind, was: Piece, now: Piece) -> Pair {
   if @piece(kind) != was { return self }

@@ -1,10 +1,7 @@
 // The search proposes a plan, and the proved checks here decide whether it's used.
-import ./pieces { ChalkNumber, Kind, Pair, Piece, share_nothing }
+import ./pieces { ChalkNumber, Mark, Pair, Piece, share_nothing }
 import ./search
 import ./stock { Stock }
-
-// A piece, by its kind and its number.
-data Mark { kind: Kind, number: ChalkNumber }
 
 pub fn is_plan(stock: Stock, pairs: [Pair]) -> Bool {
   share_nothing(pairs) and pairs.all(pair => stock.allows(pair))
@@ -77,7 +74,7 @@ fn scarce_pieces(allowed: [Pair], plan: [Pair]) -> List<Mark> {
   claim result.size == plan.size
 
   wanted = lids_in_demand(allowed, plan)
-  plan.map(pair => mark(pair, if wanted.has(pair.lid.number) { :lid } else { :tank }))
+  plan.map(pair => pair.mark(if wanted.has(pair.lid.number) { :lid } else { :tank }))
 }
 
 // The lids that a leftover tank could take, and those that their tanks could then take, and so on.
@@ -95,11 +92,9 @@ fn lids_in_demand(allowed: [Pair], plan: [Pair]) -> Set<ChalkNumber> {
   }
 }
 
-fn mark(pair: Pair, kind: Kind) -> Mark { Mark { kind, number: pair.piece(kind).number } }
-
 // The pair's tank if that's scarce, and otherwise its lid.
 fn mark_for(pair: Pair, scarce: [Mark]) -> Mark {
-  mark(pair, if scarce.has(mark(pair, :tank)) { :tank } else { :lid })
+  pair.mark(if scarce.has(pair.mark(:tank)) { :tank } else { :lid })
 }
 
 proof fn each_takes_a_scarce_piece(pairs: [Pair], scarce: [Mark]) {

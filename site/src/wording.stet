@@ -44,8 +44,8 @@ pub fn partner(yard: Yard, kind: Kind, piece: Piece) -> Text {
 }
 
 pub fn why_left_over(yard: Yard, tank: Piece) -> Text {
-  (lid, miss) = nearest_spare(yard, tank) else return "There's no spare {tank.color.name} lid."
-  match miss {
+  (lid, flaw) = nearest_spare(yard, tank) else return "There's no spare {tank.color.name} lid."
+  match flaw {
     :too_small(amount) => "Spare lid {lid.number} is {amount} mm too small."
     :too_big(amount) => "Spare lid {lid.number} is {amount} mm too big."
     :rejected => "Spare lid {lid.number} measures right, but didn't fit."
