@@ -1,5 +1,6 @@
 // The pieces that have no partner, and what would rescue each such tank.
 import ./pieces { Clearance, Diameter, Kind, Millimeters, Pair, Piece }
+import ./promises
 import ./yard { Yard }
 
 pub data Rescue { smallest: Diameter, largest: Diameter }
@@ -11,10 +12,11 @@ pub fn leftovers(yard: Yard, kind: Kind) -> List<Piece> {
   claim every piece: Piece {
     result.has(piece)
       == (yard.stock.pieces(kind).has(piece)
+        and not promises.is_aside(yard.stock, kind, piece)
         and every pair in yard.stock.fitted + yard.suggested { pair.piece(kind) != piece })
   }
 
-  yard.stock.pieces(kind)
+  yard.stock.in_play(kind)
     .filter(piece => yard.pair_of(kind, piece) is none)
     .sorted_by(piece => piece.number)
 }
@@ -47,11 +49,11 @@ pub fn contested_under(yard: Yard, tank: Piece) -> Diameter? {
   Diameter.of(its_largest + 0.1) else panic("it's no larger than the tank")
 }
 
-// The unfitted tanks that could want the same lids as this one, or as one of those, and so on.
+// The tanks in play that could want the same lids as this one, or as one of those, and so on.
 fn rivals(yard: Yard, tank: Piece) -> List<Piece> {
   span = yard.stock.clearance.loosest - yard.stock.clearance.tightest
-  by_size = yard.stock.tanks
-    .filter(other => other.color == tank.color and not yard.stock.is_fitted(:tank, other))
+  by_size = yard.stock.in_play(:tank)
+    .filter(other => other.color == tank.color)
     .sorted_by(other => other.size.units)
 
   var low = tank.size, high = tank.size

@@ -36,3 +36,13 @@ test "a spare that he rejected is named as such" {
   yard.apply(:reject(yard.suggested[0]))
   expect nearest_spare(yard, black(1, 450.0)) == some((black(2, 448.0), Flaw.rejected))
 }
+
+test "a piece that's aside isn't left over or spare, and has no part in a card's advice" {
+  var yard = Yard.matched(stock_of([451.0, 450.0], [440.0]))
+  tank = black(1, 451.0)
+  expect contested_under(yard, tank) == 449.6 and nearest_spare(yard, tank) is not none
+  yard.apply(:set_aside(:tank, black(2, 450.0)))
+  yard.apply(:set_aside(:lid, black(1, 440.0)))
+  expect leftovers(yard, :tank) == [tank] and leftovers(yard, :lid).is_empty()
+  expect contested_under(yard, tank) is none and nearest_spare(yard, tank) is none
+}

@@ -27,6 +27,8 @@ fn random_change(edit rng: random.Rng, yard: Yard) -> Change {
   for pair in yard.stock.fitted { choices.push(:take_apart(pair)) }
   if yard.stock.pieces(kind).get(rng.below(6)) is some(was) {
     choices.extend([:remove(kind, was), :correct(kind, was, piece)])
+    choices.push(:correct(kind, was, Piece { ..piece, size: was.size }))
+    choices.extend([:set_aside(kind, was), :same_size(kind, was), :same_size(kind, was)])
   }
 
   choices[rng.below(choices.size)]

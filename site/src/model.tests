@@ -9,14 +9,17 @@ pub data Facts {
   clearance: Clearance = Clearance { tightest: 0.5, loosest: 3.0 },
   fitted: Set<Pair> = Set(),
   rejected: Set<Pair> = Set(),
+  aside: Set<(Kind, Piece)> = Set(),
 }
 
 pub fn facts_of(stock: Stock) -> Facts {
+  pieces = stock.tanks.map(it => (Kind.tank, it)) + stock.lids.map(it => (Kind.lid, it))
   Facts {
-    pieces: Set.of(stock.tanks.map(it => (Kind.tank, it)) + stock.lids.map(it => (Kind.lid, it))),
+    pieces: Set.of(pieces),
     clearance: stock.clearance,
     fitted: Set.of(stock.fitted),
     rejected: Set.of(stock.rejected),
+    aside: Set.of(pieces.filter(((kind, piece)) => stock.is_aside(kind, piece))),
   }
 }
 
@@ -34,9 +37,11 @@ pub fn Facts.after(self, change: Change, offered: [Pair]) -> Facts? {
     :remove(kind, piece) => {
       if not @is_loose(kind, piece) { return none }
       next.pieces.swap_remove((kind, piece))
+      next.aside.swap_remove((kind, piece))
     }
     :correct(kind, was, now) => {
       next = try (try @after(:remove(kind, was), [])).after(:add(kind, now), [])
+      if now.size == was.size and @aside.has((kind, was)) { next.aside.add((kind, now)) }
       next.rejected.clear()
       for pair in @rejected {
         next.rejected.add(Pair {
@@ -50,6 +55,11 @@ pub fn Facts.after(self, change: Change, offered: [Pair]) -> Facts? {
     :confirm(pair) => next.fitted.add(pair)
     :reject(pair) => next.rejected.add(pair)
     :take_apart(pair) => if not next.fitted.swap_remove(pair) { return none }
+    :set_aside(kind, piece) => {
+      if not @is_loose(kind, piece) or @aside.has((kind, piece)) { return none }
+      next.aside.add((kind, piece))
+    }
+    :same_size(kind, piece) => if not next.aside.swap_remove((kind, piece)) { return none }
     :ship => {
       next.fitted.clear()
       for gone in @fitted {
@@ -80,6 +90,7 @@ pub fn Facts.open_pairs(self) -> List<Pair> {
     for (other_kind, lid) in @pieces {
       if kind != :tank or other_kind != :lid or tank.color != lid.color { continue }
       if @rejected.has(Pair { tank, lid }) { continue }
+      if @aside.has((:tank, tank)) or @aside.has((:lid, lid)) { continue }
       if not @is_loose(:tank, tank) or not @is_loose(:lid, lid) { continue }
       if @clearance.tightest <= tank.size - lid.size <= @clearance.loosest {
         pairs.push(Pair { tank, lid })

@@ -40,6 +40,11 @@ pub Piece is Json {
   size as "s"
 }
 
+pub Mark is Json {
+  kind as "k"
+  number as "n"
+}
+
 pub Kind is Json
 pub Pair is Json
 pub Clearance is Json
@@ -55,6 +60,10 @@ pub fn Pair.piece(self, kind: Kind) -> Piece {
 
 pub fn Piece.mark(self, kind: Kind) -> Mark { Mark { kind, number: @number } }
 pub fn Pair.mark(self, kind: Kind) -> Mark { @piece(kind).mark(kind) }
+
+pub fn Mark.renumbered(self, was: Mark, number: ChalkNumber) -> Mark {
+  if self == was { Mark { ..self, number } } else { self }
+}
 
 pub fn Pair.corrected(self, kind: Kind, was: Piece, now: Piece) -> Pair {
   if @piece(kind) != was { return self }

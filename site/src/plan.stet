@@ -16,6 +16,7 @@ pub proof fn a_fair_pairing_is_a_plan(stock: Stock, pairs: [Pair]) {
       and pair.tank.color == pair.lid.color
       and stock.clearance.tightest <= pair.tank.size - pair.lid.size <= stock.clearance.loosest
       and not stock.rejected.has(pair)
+      and every mark in stock.aside_by_hand { pair.piece(mark.kind).number != mark.number }
       and every fitted in stock.fitted { fitted.tank != pair.tank and fitted.lid != pair.lid }
   }
 
@@ -26,7 +27,7 @@ pub proof fn a_fair_pairing_is_a_plan(stock: Stock, pairs: [Pair]) {
   claim is_plan(stock, pairs)
 }
 
-// Pairs up the pieces that aren't fitted yet, in the order of the tanks' numbers.
+// Pairs up the pieces that aren't fitted or aside, in the order of the tanks' numbers.
 pub fn best_plan(stock: Stock, previous: [Pair]) -> List<Pair> {
   claim is_plan(stock, result)
 
@@ -55,8 +56,7 @@ pub fn best_plan(stock: Stock, previous: [Pair]) -> List<Pair> {
 pub fn candidates(stock: Stock) -> List<Pair> {
   claim every pair: Pair { result.has(pair) == stock.allows(pair) }
 
-  tanks = stock.tanks.filter(tank => not stock.is_fitted(:tank, tank))
-  lids = stock.lids.filter(lid => not stock.is_fitted(:lid, lid))
+  (tanks, lids) = (stock.in_play(:tank), stock.in_play(:lid))
   all_pairs(tanks, lids).filter(pair => pair.fits(stock.clearance) and not stock.rejected.has(pair))
 }
 

@@ -1,6 +1,6 @@
 // What a change has to do to the yard. `Yard.apply` claims these, and so does `Logbook.apply`,
 // which is what the page calls. None of them calls the code that makes the change.
-import ./pieces { Kind, Pair, Piece }
+import ./pieces { Kind, Mark, Pair, Piece }
 import ./plan { is_plan }
 import ./sample { sample_stock }
 import ./stock { Stock }
@@ -16,6 +16,8 @@ pub spec fn is_acceptable(yard: Yard, change: Change) -> Bool {
     :remove(kind, piece) => is_loose(stock, kind, piece)
     :confirm(pair) | :reject(pair) => yard.suggested.has(pair)
     :take_apart(pair) => stock.fitted.has(pair)
+    :set_aside(kind, piece) => is_loose(stock, kind, piece) and not is_aside(stock, kind, piece)
+    :same_size(kind, piece) => listed(stock, kind).has(piece) and is_aside(stock, kind, piece)
     :set_clearance(_) | :ship | :clear | :load_sample => true
   }
 }
@@ -101,7 +103,7 @@ pub spec fn keeps_rejections(before: Stock, change: Change, after: Stock) -> Boo
   }
 }
 
-// No other way to pair the pieces that aren't fitted has more pairs.
+// No other way to pair the pieces that aren't fitted or aside has more pairs.
 pub spec fn has_most_pairs(yard: Yard) -> Bool {
   every other: List<Pair> {
     if is_plan(yard.stock, other) { other.size <= yard.suggested.size }
@@ -117,6 +119,10 @@ spec fn is_loose(stock: Stock, kind: Kind, piece: Piece) -> Bool {
   listed(stock, kind).has(piece) and every pair in stock.fitted {
     piece != (if kind == :tank { pair.tank } else { pair.lid })
   }
+}
+
+pub spec fn is_aside(stock: Stock, kind: Kind, piece: Piece) -> Bool {
+  stock.aside_by_hand.has(Mark { kind, number: piece.number })
 }
 
 spec fn has_a_fitted_piece(stock: Stock, pair: Pair) -> Bool {

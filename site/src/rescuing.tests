@@ -10,7 +10,9 @@ fn random_yard(edit rng: random.Rng, step: Int = 5) -> Yard {
   for (kind, smallest) in [(Kind.tank, 4500), (Kind.lid, 4480)] {
     for number in 0..2 + rng.below(10) {
       size = tenths(smallest + rng.below(10) * step)
-      stock.add(kind, Piece { number, color: Color.all[rng.below(2)], size })
+      piece = Piece { number, color: Color.all[rng.below(2)], size }
+      stock.add(kind, piece)
+      if rng.below(10) == 0 { stock.set_aside(kind, piece) }
     }
   }
 

@@ -1,6 +1,6 @@
 // The facts that the yard hand has given: what he measured, what he allows, and what he has tried.
 import json { Json }
-import ./pieces { ChalkNumber, Clearance, Kind, Pair, Piece, share_nothing, usual_clearance }
+import ./pieces { ChalkNumber, Clearance, Kind, Mark, Pair, Piece, share_nothing, usual_clearance }
 
 pub type Refusal = number_taken | is_fitted | out_of_date
 
@@ -10,12 +10,14 @@ pub type Stock {
   pub readonly clearance: Clearance = usual_clearance,
   pub readonly fitted: List<Pair> = [],
   pub readonly rejected: List<Pair> = [],
+  pub readonly aside_by_hand: List<Mark> = [],
 }
   claim have_own_numbers(@tanks) and have_own_numbers(@lids)
   // The fitted pairs are made of pieces in the yard, and no piece is in two of them.
   // allow(slow-guard): each piece is entered by hand, so there are a few hundred at most.
   claim every pair in @fitted { @tanks.has(pair.tank) and @lids.has(pair.lid) }
   claim share_nothing(@fitted)
+  claim every mark in @aside_by_hand { @has_unfitted(mark) }
 
 pub Stock is Json
 
@@ -43,6 +45,19 @@ pub fn Stock.is_fitted(self, kind: Kind, piece: Piece) -> Bool {
   @fitted.any(pair => pair.piece(kind).number == piece.number)
 }
 
+fn Stock.has_unfitted(self, mark: Mark) -> Bool {
+  @has_number(mark.kind, mark.number) and @fitted.all(pair => pair.mark(mark.kind) != mark)
+}
+
+pub fn Stock.is_aside(self, kind: Kind, piece: Piece) -> Bool {
+  @aside_by_hand.has(piece.mark(kind))
+}
+
+// The pieces that are to be matched.
+pub fn Stock.in_play(self, kind: Kind) -> List<Piece> {
+  @pieces(kind).filter(piece => not @is_fitted(kind, piece) and not @is_aside(kind, piece))
+}
+
 // Whether this pair may be suggested.
 pub fn Stock.allows(self, pair: Pair) -> Bool {
   pair.fits(@clearance)
@@ -50,6 +65,8 @@ pub fn Stock.allows(self, pair: Pair) -> Bool {
     and @lids.has(pair.lid)
     and not @is_fitted(:tank, pair.tank)
     and not @is_fitted(:lid, pair.lid)
+    and not @is_aside(:tank, pair.tank)
+    and not @is_aside(:lid, pair.lid)
     and not @rejected.has(pair)
 }
 
@@ -64,6 +81,7 @@ pub fn Stock.add(edit self, kind: Kind, piece: Piece) {
 // The piece's rejections are kept, so they still hold if it's entered again just as it was.
 pub fn Stock.remove(edit self, kind: Kind, piece: Piece) {
   @check_loose(kind, piece)
+  @acquit(piece.mark(kind))
   match kind {
     :tank => @tanks.retain(tank => tank != piece)
     :lid => @lids.retain(lid => lid != piece)
@@ -83,6 +101,7 @@ pub fn Stock.correct(edit self, kind: Kind, was: Piece, now: Piece) {
 
   if now.number != was.number and @has_number(kind, now.number) { fail Refusal.number_taken }
   @check_loose(kind, was)
+  if now.size != was.size { @acquit(was.mark(kind)) }
   corrected = @pieces(kind).map(piece => if piece.number == was.number { now } else { piece })
   match kind {
     :tank => @tanks = corrected
@@ -90,7 +109,21 @@ pub fn Stock.correct(edit self, kind: Kind, was: Piece, now: Piece) {
   }
 
   @rejected = @rejected.map(pair => pair.corrected(kind, was, now))
+  @aside_by_hand = @aside_by_hand.map(mark => mark.renumbered(was.mark(kind), now.number))
 }
+
+pub fn Stock.set_aside(edit self, kind: Kind, piece: Piece) {
+  @check_loose(kind, piece)
+  if @is_aside(kind, piece) { fail Refusal.out_of_date }
+  @aside_by_hand.push(piece.mark(kind))
+}
+
+pub fn Stock.bring_back(edit self, kind: Kind, piece: Piece) {
+  if not @pieces(kind).has(piece) or not @is_aside(kind, piece) { fail Refusal.out_of_date }
+  @acquit(piece.mark(kind))
+}
+
+fn Stock.acquit(edit self, piece: Mark) { @aside_by_hand.retain(mark => mark != piece) }
 
 fn Stock.check_loose(self, kind: Kind, piece: Piece) {
   if not @pieces(kind).has(piece) { fail Refusal.out_of_date }
@@ -117,9 +150,10 @@ pub fn Stock.take_apart(edit self, pair: Pair) {
 // The fitted pairs leave the yard, which frees their numbers for new pieces.
 pub fn Stock.ship(edit self) {
   self = Stock {
+    ..self,
     tanks: @tanks.filter(tank => not @is_fitted(:tank, tank)),
     lids: @lids.filter(lid => not @is_fitted(:lid, lid)),
-    clearance: @clearance,
+    fitted: [],
     rejected: @rejected.filter(
       it => @fitted.all(gone => gone.tank != it.tank and gone.lid != it.lid)
     ),

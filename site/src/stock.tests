@@ -17,6 +17,7 @@ test "a fitted piece can't be changed, removed or offered until its pair is take
   stock.confirm(first)
   expect stock.remove(:tank, first.tank) fails Refusal.is_fitted
   expect stock.correct(:lid, first.lid, green(1, 449.0)) fails Refusal.is_fitted
+  expect stock.set_aside(:lid, first.lid) fails Refusal.is_fitted
   expect not stock.allows(Pair { tank: second.tank, lid: first.lid })
   stock.take_apart(first)
   expect stock == two_of_each()

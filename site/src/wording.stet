@@ -15,6 +15,8 @@ pub fn change(made: Change) -> Text {
     :confirm(pair) => "Lid {pair.lid.number} fits tank {pair.tank.number}."
     :reject(pair) => "Lid {pair.lid.number} doesn't fit tank {pair.tank.number}."
     :take_apart(pair) => "Took lid {pair.lid.number} off tank {pair.tank.number}."
+    :set_aside(kind, piece) => "Set {kind.name} {piece.number} aside."
+    :same_size(kind, piece) => "{kind.label} {piece.number} is back, at the same size."
     :ship => "Shipped the fitted pairs."
     :clear => "Started an empty yard."
     :load_sample => "Opened the sample yard."

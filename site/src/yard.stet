@@ -14,6 +14,8 @@ pub type Change =
   | confirm(Pair)
   | reject(Pair)
   | take_apart(Pair)
+  | set_aside(Kind, Piece)
+  | same_size(Kind, Piece)
   | ship
   | clear
   | load_sample
@@ -92,6 +94,8 @@ pub fn Yard.apply(edit self, change: Change) {
       place = pair.tank.number
     }
     :take_apart(pair) => stock.take_apart(pair)
+    :set_aside(kind, piece) => stock.set_aside(kind, piece)
+    :same_size(kind, piece) => stock.bring_back(kind, piece)
     :ship => {
       stock.ship()
       place = 0

@@ -7,7 +7,7 @@ fn three_of_each() -> Yard {
 
 fn Yard.offered(self) -> Pair { @instruction() else panic("nothing is on offer") }
 
-test "a pair that fits is set aside, and the next tank comes up" {
+test "a pair that fits is done with, and the next tank comes up" {
   var yard = three_of_each()
   yard.apply(:confirm(yard.offered()))
   expect numbers(yard.stock.fitted) == [(1, 1)] and numbers(yard.suggested) == [(2, 2), (3, 3)]
@@ -51,4 +51,15 @@ test "after shipping he starts again from the lowest tank" {
   yard.apply(:confirm(yard.offered()))
   yard.apply(:ship)
   expect yard.offered().tank.number == 1
+}
+
+test "the rest are rematched without a piece that's aside, and with it once it's back" {
+  var yard = three_of_each()
+  lid = yard.offered().lid
+  yard.apply(:set_aside(:lid, lid))
+  expect numbers(yard.suggested) == [(1, 2), (2, 3)] and yard.stock.rejected.is_empty()
+  expect yard.apply(:set_aside(:lid, lid)) fails Refusal.out_of_date
+  yard.apply(:same_size(:lid, lid))
+  expect yard == three_of_each()
+  expect yard.apply(:same_size(:lid, lid)) fails Refusal.out_of_date
 }
