@@ -23,11 +23,11 @@ pub Logbook is Json
 
 pub fn Logbook.new() -> Logbook { Logbook { yard: Yard() } }
 
-// How many times a piece is written out when the yard is saved.
+// How many times a piece is written out when the yard is saved. A miss takes about as much room.
 fn bulk(yard: Yard) -> Int {
   stock = yard.stock
   pairs = stock.fitted.size + stock.rejected.size + yard.suggested.size
-  stock.tanks.size + stock.lids.size + 2 * pairs
+  stock.tanks.size + stock.lids.size + 2 * pairs + stock.misses.size + stock.aside_by_hand.size
 }
 
 fn has_room(yard: Yard, steps: [Step]) -> Bool {

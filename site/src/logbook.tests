@@ -97,7 +97,8 @@ test "the last fifty changes can be undone" {
 }
 
 test "a book that has room fits in a browser's storage, whatever its yard is full of" {
-  (count, state) = (each(1, 400, 1000), each("spare", "suggested", "fitted", "rejected"))
+  (count, state) =
+    (each(1, 200, 400, 1000), each("spare", "suggested", "fitted", "rejected", "aside"))
   var stock = Stock(Clearance { tightest: 0.0, loosest: 0.0 })
   for i in 0..count {
     tank = black(9000 + i, tenths(19000 + i))
@@ -105,14 +106,20 @@ test "a book that has room fits in a browser's storage, whatever its yard is ful
     stock.add(:tank, tank)
     stock.add(:lid, lid)
     if state == "fitted" { stock.confirm(Pair { tank, lid }) }
-    if state == "rejected" { stock.reject(Pair { tank, lid }) }
+    if state == "rejected" or state == "aside" {
+      stock.reject(Pair { tank, lid })
+      for (kind, piece) in [(Kind.tank, tank), (Kind.lid, lid)] {
+        stock.set_aside(kind, piece)
+        if state == "rejected" { stock.bring_back(kind, piece) }
+      }
+    }
   }
 
   yard = Yard.matched(stock)
   var steps = List.filled(50, Step { change: :ship, before: yard })
   while not has_room(yard, steps) { _ = steps.pop() }
   expect json.encode(Logbook { yard, steps }).size < 4_500_000
-  expect (steps.size == 50) == (count <= 400)
+  expect (steps.size == 50) == (count <= if state == "aside" { 200 } else { 400 })
 }
 
 test "a saved yard that breaks a rule isn't read" {

@@ -1,26 +1,46 @@
 // A slow, plain yard, which keeps its own facts from the changes alone.
-import ./pieces { Clearance, Kind, Pair, Piece }
+import ./pieces { ChalkNumber, Clearance, Kind, Pair, Piece }
 import ./sample { sample_stock }
 import ./stock { Stock }
 import ./yard { Change }
+
+type Reason = by_hand | by_misses
+type Partner = in_yard(Piece) | shipped(ChalkNumber)
 
 pub data Facts {
   pieces: Set<(Kind, Piece)> = Set(),
   clearance: Clearance = Clearance { tightest: 0.5, loosest: 3.0 },
   fitted: Set<Pair> = Set(),
   rejected: Set<Pair> = Set(),
-  aside: Set<(Kind, Piece)> = Set(),
+  aside: Map<(Kind, Piece), Reason> = Map(),
+
+  // Each piece in the yard has a list here.
+  misses: Map<(Kind, Piece), List<Partner>> = Map(),
 }
 
 pub fn facts_of(stock: Stock) -> Facts {
   pieces = stock.tanks.map(it => (Kind.tank, it)) + stock.lids.map(it => (Kind.lid, it))
-  Facts {
+  var facts = Facts {
     pieces: Set.of(pieces),
     clearance: stock.clearance,
     fitted: Set.of(stock.fitted),
     rejected: Set.of(stock.rejected),
-    aside: Set.of(pieces.filter(((kind, piece)) => stock.is_aside(kind, piece))),
   }
+
+  for (kind, piece) in pieces {
+    if stock.is_aside(kind, piece) {
+      is_by_hand = stock.aside_by_hand.has(piece.mark(kind))
+      facts.aside[(kind, piece)] = if is_by_hand { :by_hand } else { :by_misses }
+    }
+
+    facts.misses[(kind, piece)] = stock.misses_of(kind, piece).map(miss => {
+      if miss.has_shipped { return Partner.shipped(miss.partner) }
+      found = stock.pieces(kind.other()).first_where(other => other.number == miss.partner)
+      Partner.in_yard(found else panic("the partner has neither shipped nor stayed"))
+    })
+  }
+
+  facts
 }
 
 // Returns none if the change should be refused.
@@ -33,15 +53,29 @@ pub fn Facts.after(self, change: Change, offered: [Pair]) -> Facts? {
       }
 
       next.pieces.add((kind, piece))
+      next.misses[(kind, piece)] = []
     }
     :remove(kind, piece) => {
       if not @is_loose(kind, piece) { return none }
       next.pieces.swap_remove((kind, piece))
       next.aside.swap_remove((kind, piece))
+      next.misses.swap_remove((kind, piece))
+      for other, partners in @misses {
+        if other.0 == kind or not partners.has(:in_yard(piece)) { continue }
+        next.misses[other].retain(partner => partner != :in_yard(piece))
+        if @aside.get(other) == Reason.by_misses { next.aside.swap_remove(other) }
+      }
     }
     :correct(kind, was, now) => {
       next = try (try @after(:remove(kind, was), [])).after(:add(kind, now), [])
-      if now.size == was.size and @aside.has((kind, was)) { next.aside.add((kind, now)) }
+      if now.size == was.size {
+        (next.aside, next.misses) = (@aside, @misses)
+        if next.aside.swap_remove((kind, was)) is some(reason) { next.aside[(kind, now)] = reason }
+        next.misses.swap_remove((kind, was))
+        next.misses[(kind, now)] = @misses[(kind, was)]
+        next.rename_partner(kind, was, :in_yard(now))
+      }
+
       next.rejected.clear()
       for pair in @rejected {
         next.rejected.add(Pair {
@@ -52,19 +86,39 @@ pub fn Facts.after(self, change: Change, offered: [Pair]) -> Facts? {
     }
     :set_clearance(clearance) => next.clearance = clearance
     :confirm(pair) | :reject(pair) if not offered.has(pair) => return none
-    :confirm(pair) => next.fitted.add(pair)
-    :reject(pair) => next.rejected.add(pair)
+    :confirm(pair) => {
+      next.fitted.add(pair)
+      next.misses[(:tank, pair.tank)] = []
+      next.misses[(:lid, pair.lid)] = []
+    }
+    :reject(pair) => {
+      next.rejected.add(pair)
+      for (own, partner) in [
+        ((Kind.tank, pair.tank), pair.lid),
+        ((Kind.lid, pair.lid), pair.tank),
+      ] {
+        next.misses[own].push(:in_yard(partner))
+        if next.misses[own].size == 2 { next.aside[own] = :by_misses }
+      }
+    }
     :take_apart(pair) => if not next.fitted.swap_remove(pair) { return none }
     :set_aside(kind, piece) => {
       if not @is_loose(kind, piece) or @aside.has((kind, piece)) { return none }
-      next.aside.add((kind, piece))
+      next.aside[(kind, piece)] = :by_hand
     }
-    :same_size(kind, piece) => if not next.aside.swap_remove((kind, piece)) { return none }
+    :same_size(kind, piece) => {
+      if next.aside.swap_remove((kind, piece)) is none { return none }
+      next.misses[(kind, piece)] = []
+    }
     :ship => {
       next.fitted.clear()
       for gone in @fitted {
-        next.pieces.swap_remove((:tank, gone.tank))
-        next.pieces.swap_remove((:lid, gone.lid))
+        for (kind, piece) in [(Kind.tank, gone.tank), (Kind.lid, gone.lid)] {
+          next.pieces.swap_remove((kind, piece))
+          next.misses.swap_remove((kind, piece))
+          next.rename_partner(kind, piece, :shipped(piece.number))
+        }
+
         next.rejected.retain(it => it.tank != gone.tank and it.lid != gone.lid)
       }
     }
@@ -73,6 +127,14 @@ pub fn Facts.after(self, change: Change, offered: [Pair]) -> Facts? {
   }
 
   next
+}
+
+fn Facts.rename_partner(edit self, kind: Kind, was: Piece, now: Partner) {
+  for other, edit partners in @misses {
+    for edit partner in partners {
+      if other.0 != kind and partner == :in_yard(was) { partner = now }
+    }
+  }
 }
 
 fn Facts.is_loose(self, kind: Kind, piece: Piece) -> Bool {

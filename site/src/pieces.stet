@@ -51,6 +51,10 @@ pub Clearance is Json
 
 pub const usual_clearance = Clearance { tightest: 0.5, loosest: 3.0 }
 
+pub fn Kind.other(self) -> Kind {
+  if self == :tank { :lid } else { :tank }
+}
+
 pub fn Pair.piece(self, kind: Kind) -> Piece {
   match kind {
     :tank => @tank

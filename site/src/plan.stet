@@ -1,5 +1,6 @@
 // The search proposes a plan, and the proved checks here decide whether it's used.
 import ./pieces { ChalkNumber, Mark, Pair, Piece, share_nothing }
+import ./promises
 import ./search
 import ./stock { Stock }
 
@@ -16,7 +17,8 @@ pub proof fn a_fair_pairing_is_a_plan(stock: Stock, pairs: [Pair]) {
       and pair.tank.color == pair.lid.color
       and stock.clearance.tightest <= pair.tank.size - pair.lid.size <= stock.clearance.loosest
       and not stock.rejected.has(pair)
-      and every mark in stock.aside_by_hand { pair.piece(mark.kind).number != mark.number }
+      and not promises.is_aside(stock, :tank, pair.tank)
+      and not promises.is_aside(stock, :lid, pair.lid)
       and every fitted in stock.fitted { fitted.tank != pair.tank and fitted.lid != pair.lid }
   }
 

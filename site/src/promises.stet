@@ -122,7 +122,8 @@ spec fn is_loose(stock: Stock, kind: Kind, piece: Piece) -> Bool {
 }
 
 pub spec fn is_aside(stock: Stock, kind: Kind, piece: Piece) -> Bool {
-  stock.aside_by_hand.has(Mark { kind, number: piece.number })
+  mark = Mark { kind, number: piece.number }
+  stock.aside_by_hand.has(mark) or stock.misses.count(miss => miss.piece == mark) >= 2
 }
 
 spec fn has_a_fitted_piece(stock: Stock, pair: Pair) -> Bool {

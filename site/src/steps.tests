@@ -1,9 +1,29 @@
 // What the page tests do again and again.
+import json
 import test_tabs { BrowserTab, css, open_tab, wait }
+import ./helpers { black }
+import ./logbook { Logbook }
+import ./pieces { Diameter }
 
 pub fn open_sample() -> BrowserTab {
   tab = open_tab("/")
   press(tab, "Try the sample yard")
+  tab
+}
+
+// Black tanks that are numbered from 1, and black lids from 11.
+pub fn open_yard(openings: [Diameter], lids: [Diameter]) -> BrowserTab {
+  var book = Logbook()
+  for i, size in openings { book.apply(:add(:tank, black(1 + i, size))) }
+  for i, size in lids { book.apply(:add(:lid, black(11 + i, size))) }
+  open_saved(json.encode(book))
+}
+
+pub fn open_saved(book: Str) -> BrowserTab {
+  tab = open_tab("/")
+  tab.store(:unsent, "yard", book)
+  tab.reload()
+  wait(1s)
   tab
 }
 

@@ -1,5 +1,6 @@
 // The facts that the yard hand has given: what he measured, what he allows, and what he has tried.
 import json { Json }
+import ./misses { Miss, misses_to_go_aside }
 import ./pieces { ChalkNumber, Clearance, Kind, Mark, Pair, Piece, share_nothing, usual_clearance }
 
 pub type Refusal = number_taken | is_fitted | out_of_date
@@ -10,6 +11,7 @@ pub type Stock {
   pub readonly clearance: Clearance = usual_clearance,
   pub readonly fitted: List<Pair> = [],
   pub readonly rejected: List<Pair> = [],
+  pub readonly misses: List<Miss> = [],
   pub readonly aside_by_hand: List<Mark> = [],
 }
   claim have_own_numbers(@tanks) and have_own_numbers(@lids)
@@ -17,6 +19,8 @@ pub type Stock {
   // allow(slow-guard): each piece is entered by hand, so there are a few hundred at most.
   claim every pair in @fitted { @tanks.has(pair.tank) and @lids.has(pair.lid) }
   claim share_nothing(@fitted)
+  // Only a piece that's in the yard, and isn't fitted, can have a miss or be aside.
+  claim every miss in @misses { @has_unfitted(miss.piece) }
   claim every mark in @aside_by_hand { @has_unfitted(mark) }
 
 pub Stock is Json
@@ -49,8 +53,12 @@ fn Stock.has_unfitted(self, mark: Mark) -> Bool {
   @has_number(mark.kind, mark.number) and @fitted.all(pair => pair.mark(mark.kind) != mark)
 }
 
+pub fn Stock.misses_of(self, kind: Kind, piece: Piece) -> List<Miss> {
+  @misses.filter(miss => miss.piece == piece.mark(kind))
+}
+
 pub fn Stock.is_aside(self, kind: Kind, piece: Piece) -> Bool {
-  @aside_by_hand.has(piece.mark(kind))
+  @aside_by_hand.has(piece.mark(kind)) or @misses_of(kind, piece).size >= misses_to_go_aside
 }
 
 // The pieces that are to be matched.
@@ -81,7 +89,7 @@ pub fn Stock.add(edit self, kind: Kind, piece: Piece) {
 // The piece's rejections are kept, so they still hold if it's entered again just as it was.
 pub fn Stock.remove(edit self, kind: Kind, piece: Piece) {
   @check_loose(kind, piece)
-  @acquit(piece.mark(kind))
+  @acquit_with_partners(piece.mark(kind))
   match kind {
     :tank => @tanks.retain(tank => tank != piece)
     :lid => @lids.retain(lid => lid != piece)
@@ -101,7 +109,7 @@ pub fn Stock.correct(edit self, kind: Kind, was: Piece, now: Piece) {
 
   if now.number != was.number and @has_number(kind, now.number) { fail Refusal.number_taken }
   @check_loose(kind, was)
-  if now.size != was.size { @acquit(was.mark(kind)) }
+  if now.size != was.size { @acquit_with_partners(was.mark(kind)) }
   corrected = @pieces(kind).map(piece => if piece.number == was.number { now } else { piece })
   match kind {
     :tank => @tanks = corrected
@@ -109,6 +117,7 @@ pub fn Stock.correct(edit self, kind: Kind, was: Piece, now: Piece) {
   }
 
   @rejected = @rejected.map(pair => pair.corrected(kind, was, now))
+  @misses = @misses.map(miss => miss.renumbered(was.mark(kind), now.number))
   @aside_by_hand = @aside_by_hand.map(mark => mark.renumbered(was.mark(kind), now.number))
 }
 
@@ -123,7 +132,17 @@ pub fn Stock.bring_back(edit self, kind: Kind, piece: Piece) {
   @acquit(piece.mark(kind))
 }
 
-fn Stock.acquit(edit self, piece: Mark) { @aside_by_hand.retain(mark => mark != piece) }
+// Nothing is held against this piece any more.
+fn Stock.acquit(edit self, piece: Mark) {
+  @misses.retain(miss => miss.piece != piece)
+  @aside_by_hand.retain(mark => mark != piece)
+}
+
+// The fault was this piece's, and has been dealt with, so its partners are cleared too.
+fn Stock.acquit_with_partners(edit self, piece: Mark) {
+  @acquit(piece)
+  @misses.retain(miss => not miss.is_with(piece))
+}
 
 fn Stock.check_loose(self, kind: Kind, piece: Piece) {
   if not @pieces(kind).has(piece) { fail Refusal.out_of_date }
@@ -135,11 +154,17 @@ pub fn Stock.set_clearance(edit self, clearance: Clearance) { @clearance = clear
 pub fn Stock.confirm(edit self, pair: Pair) {
   proved require @allows(pair)
 
+  @acquit(pair.mark(:tank))
+  @acquit(pair.mark(:lid))
   @fitted.push(pair)
 }
 
 pub fn Stock.reject(edit self, pair: Pair) {
-  if not @rejected.has(pair) { @rejected.push(pair) }
+  proved require @allows(pair)
+
+  @rejected.push(pair)
+  @misses.push(Miss { piece: pair.mark(:tank), partner: pair.lid.number })
+  @misses.push(Miss { piece: pair.mark(:lid), partner: pair.tank.number })
 }
 
 pub fn Stock.take_apart(edit self, pair: Pair) {
@@ -157,5 +182,6 @@ pub fn Stock.ship(edit self) {
     rejected: @rejected.filter(
       it => @fitted.all(gone => gone.tank != it.tank and gone.lid != it.lid)
     ),
+    misses: @misses.map(miss => miss.after_shipping(@fitted)),
   }
 }

@@ -40,13 +40,19 @@ test "a rejection holds for a piece that's entered again, but not for another wi
   expect stock.allows(Pair { tank: first.tank, lid }) == (lid != first.lid)
 }
 
-test "shipping takes the fitted pairs, and keeps the rest with their rejections" {
+test "shipping takes the fitted pairs, and keeps the rest with their rejections and misses" {
   var stock = two_of_each()
   stock.reject(second)
   stock.reject(Pair { tank: first.tank, lid: second.lid })
   stock.confirm(first)
   stock.ship()
-  expect stock == Stock { tanks: [second.tank], lids: [second.lid], rejected: [second] }
+  misses: List<Miss> = [
+    Miss { piece: second.mark(:tank), partner: 2 },
+    Miss { piece: second.mark(:lid), partner: 2 },
+    Miss { piece: second.mark(:lid), partner: 1, has_shipped: true },
+  ]
+
+  expect stock == Stock { tanks: [second.tank], lids: [second.lid], rejected: [second], misses }
 }
 
 test "a piece that's given its right number leaves no rejection behind for the wrong one's owner" {
@@ -72,4 +78,39 @@ test "a rejection outlasts the shipping of another piece that had the same numbe
 
   stock.add(kind, first.piece(kind))
   expect not stock.allows(first)
+}
+
+test "a miss with a shipped piece has nothing to do with a new one that's just like it" {
+  var stock = two_of_each()
+  stock.reject(Pair { tank: first.tank, lid: second.lid })
+  stock.confirm(first)
+  stock.ship()
+  stock.add(:tank, first.tank)
+  stock.reject(Pair { tank: first.tank, lid: second.lid })
+  expect stock.is_aside(:lid, second.lid)
+  stock.correct(:tank, first.tank, black(7, 450.0))
+  expect stock.misses_of(:lid, second.lid).map(miss => miss.partner) == [1, 7]
+  stock.remove(:tank, black(7, 450.0))
+  expect stock.misses_of(:lid, second.lid).map(miss => miss.partner) == [1]
+}
+
+test "a new size clears a partner, but the same size, a new number or a new color doesn't" {
+  var stock = two_of_each()
+  stock.reject(first)
+  stock.reject(Pair { tank: first.tank, lid: second.lid })
+  stock.set_aside(:lid, first.lid)
+  stock.bring_back(:lid, first.lid)
+  stock.correct(:lid, first.lid, green(7, 449.0))
+  expect stock.is_aside(:tank, first.tank)
+  stock.correct(:lid, green(7, 449.0), green(7, 448.9))
+  expect stock.misses_of(:tank, first.tank).map(miss => miss.partner) == [2]
+  expect not stock.is_aside(:tank, first.tank)
+}
+
+test "a partner that he set aside by hand loses its miss, and stays aside" {
+  var stock = two_of_each()
+  stock.reject(first)
+  stock.set_aside(:tank, first.tank)
+  stock.remove(:lid, first.lid)
+  expect stock.misses.is_empty() and stock.is_aside(:tank, first.tank)
 }

@@ -1,7 +1,7 @@
 // The sentences that the page builds from the yard's facts.
 import ./leftovers { leftovers, nearest_spare }
 import ./logbook { Step }
-import ./pieces { Clearance, Kind, Piece }
+import ./pieces { Clearance, Kind, Pair, Piece }
 import ./yard { Change, Yard }
 
 pub const out_of_date = "The yard was changed in another tab. Please look again."
@@ -23,18 +23,39 @@ pub fn change(made: Change) -> Text {
   }
 }
 
-// A rejection may cost some other tank its lid, so this names any tank that it has left over.
+// The change, and what followed from it that he might not expect.
 pub fn step(last: Step, now: Yard) -> Text {
-  var text = change(last.change)
-  if last.change is :reject(_) {
-    for tank in leftovers(now, :tank) {
-      if last.before.pair_of(:tank, tank) is not none {
-        text.add(" Tank {tank.number} is now left over.")
-      }
-    }
+  before = last.before
+  results = match last.change {
+    :reject(pair) => gone_aside(pair, now) + newly_left_over(before, now)
+    :set_aside(_, _) => newly_left_over(before, now)
+    :remove(kind, _) | :correct(kind, _, _) => partners_back(before, now, kind)
+    else => List<Text>()
   }
 
-  text
+  ([change(last.change)] + results).join(" ")
+}
+
+fn gone_aside(rejected: Pair, now: Yard) -> List<Text> {
+  match Kind.all.filter(kind => now.stock.is_aside(kind, rejected.piece(kind))) {
+    [] => []
+    [kind] => ["{kind.label} {rejected.piece(kind).number} is set aside."]
+    else => ["Both are set aside."]
+  }
+}
+
+// Losing a lid may cost some other tank its own.
+fn newly_left_over(before: Yard, now: Yard) -> List<Text> {
+  leftovers(now, :tank)
+    .filter(tank => before.pair_of(:tank, tank) is not none)
+    .map(tank => "Tank {tank.number} is now left over.")
+}
+
+fn partners_back(before: Yard, now: Yard, at_fault: Kind) -> List<Text> {
+  kind = at_fault.other()
+  now.stock.in_play(kind)
+    .filter(piece => before.stock.is_aside(kind, piece))
+    .map(piece => "{kind.label} {piece.number} is back.")
 }
 
 pub fn clearance(allowed: Clearance) -> Text { "{allowed.tightest}–{allowed.loosest} mm" }

@@ -41,10 +41,10 @@ test "entering the lid that's asked for rescues the tank, but one a tenth bigger
 
 test "a tank whose lids were all rejected says so" {
   tab = open_sample()
-  for _ in 0..4 { press(tab, "Skip") }
-  for _ in 0..2 { press(tab, "Doesn't Fit") }
+  for _ in 0..12 { press(tab, "Skip") }
+  press(tab, "Doesn't Fit")
   go_to(tab, "Left over")
-  expect tab.is_visible("Spare lid 27 measures right, but didn't fit.")
+  expect tab.is_visible("Spare lid 29 measures right, but didn't fit.")
 }
 
 test "an empty yard has nothing left over" {

@@ -1,5 +1,5 @@
 import test_tabs { css, open_tab, wait }
-import ../steps { instruction, news, open_sample, press }
+import ../steps { instruction, news, open_sample, open_yard, press }
 
 with test_tabs
 
@@ -30,9 +30,23 @@ test "Doesn't Fit offers another lid, and Undo brings the first back even after 
 
 test "he's told when a tank runs out of lids" {
   tab = open_sample()
-  for _ in 0..2 { press(tab, "Doesn't Fit") }
-  expect news(tab) == "Lid 28 doesn't fit tank 1. Tank 1 is now left over."
+  for _ in 0..12 { press(tab, "Skip") }
+  press(tab, "Doesn't Fit")
+  expect news(tab) == "Lid 29 doesn't fit tank 16. Tank 16 is now left over."
   expect tab.is_visible("0 of 12 fitted")
+}
+
+test "he's told which piece a second miss has set aside" {
+  tab = open_sample()
+  for _ in 0..2 { press(tab, "Doesn't Fit") }
+  expect news(tab) == "Lid 28 doesn't fit tank 1. Tank 1 is set aside."
+  expect tab.is_visible("0 of 12 fitted")
+}
+
+test "one answer can set both pieces aside" {
+  tab = open_yard([450.0, 448.0], [449.5, 447.0])
+  for button in ["Skip", "Doesn't Fit", "Doesn't Fit", "Doesn't Fit"] { press(tab, button) }
+  expect news(tab) == "Lid 12 doesn't fit tank 1. Both are set aside."
 }
 
 test "a glove that lands twice gives one answer, or takes back one" {

@@ -1,0 +1,32 @@
+// What's held against a piece after Doesn't Fit. Each of the two gets a miss of its own, since one
+// can be cleared without the other.
+import json { Json }
+import ./pieces { ChalkNumber, Mark, Pair }
+
+pub const misses_to_go_aside = 2
+
+// A partner that has shipped is only a memory, and its number may now be another piece's.
+pub data Miss { piece: Mark, partner: ChalkNumber, has_shipped: Bool = false }
+
+pub Miss is Json {
+  piece as "p"
+  partner as "w"
+  has_shipped as "s"
+}
+
+pub fn Miss.is_with(self, other: Mark) -> Bool {
+  other.kind != @piece.kind and other.number == @partner and not @has_shipped
+}
+
+pub fn Miss.renumbered(self, was: Mark, number: ChalkNumber) -> Miss {
+  Miss {
+    ..self,
+    piece: @piece.renumbered(was, number),
+    partner: if @is_with(was) { number } else { @partner },
+  }
+}
+
+pub fn Miss.after_shipping(self, shipped: [Pair]) -> Miss {
+  is_gone = shipped.any(pair => @is_with(pair.mark(:tank)) or @is_with(pair.mark(:lid)))
+  Miss { ..self, has_shipped: @has_shipped or is_gone }
+}
