@@ -23,6 +23,23 @@ test "on a tablet or a phone, the answers and the pad are in sight, and nothing 
   }
 }
 
+test "the instruction and its answers have all the room that they had before pieces could go aside" {
+  tab = open_sample()
+  for (width, height, instruction, answer) in [
+    (1024, 768, 283.0, 138.0),
+    (1280, 800, 307.0, 144.0),
+    (768, 1024, 523.0, 138.0),
+    (1024, 600, 205.0, 108.0),
+    (600, 960, 460.0, 108.0),
+    (412, 915, 438.0, 88.0),
+    (390, 800, 330.0, 88.0),
+  ] {
+    tab.resize(width, height)
+    expect tab.bounding_box(css(".instruction")).height >= instruction
+    for button in ["Fits", "Doesn't Fit"] { expect tab.bounding_box(button).height >= answer }
+  }
+}
+
 test "pressing things at random doesn't break the page" {
   set_time_limit(120s)
   open_sample().run_random_steps(80)

@@ -61,6 +61,7 @@ fn partners_back(before: Yard, now: Yard, at_fault: Kind) -> List<Text> {
 pub fn clearance(allowed: Clearance) -> Text { "{allowed.tightest}–{allowed.loosest} mm" }
 
 pub fn partner(yard: Yard, kind: Kind, piece: Piece) -> Text {
+  if yard.stock.is_aside(kind, piece) { return "Aside" }
   pair = yard.pair_of(kind, piece) else return "None"
   name = if kind == :tank { "Lid {pair.lid.number}" } else { "Tank {pair.tank.number}" }
   if yard.stock.fitted.has(pair) { "{name} ✓" } else { name }

@@ -12,10 +12,13 @@ line { stroke: var(--tone) }
 rect { fill: var(--paper); stroke: var(--ink); stroke-width: 2.5 }
 .done rect { fill: var(--pale-good) }
 .alone rect { fill: var(--marker); stroke-dasharray: 5 4 }
+.aside rect { fill: var(--shade); stroke: var(--soft-ink) }
 
 text { text-anchor: middle; dominant-baseline: central }
 .chalked { fill: var(--ink); font-size: 21px; font-weight: 800 }
 .size { fill: var(--soft-ink); font-size: 16px }
+.aside .chalked { translate: 0 -7px }
+.note { fill: var(--ink); font-size: 13px; font-weight: 700 }
 
 .legend { font-size: 1rem; font-weight: 600 }
 .legend span { display: inline-block; margin-right: 1rem }

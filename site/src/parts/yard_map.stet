@@ -63,13 +63,16 @@ view Markers(yard: Yard, kind: Kind, pieces: [Piece]) {
 
   for column, piece in pieces key piece.number {
     x = x_of(column)
+    is_aside = yard.stock.is_aside(kind, piece)
     <g
       class={kind.name}
-      class.alone={yard.pair_of(kind, piece) is none}
+      class.alone={not is_aside and yard.pair_of(kind, piece) is none}
+      class.aside={is_aside}
       class.done={yard.stock.is_fitted(kind, piece)}
     >
       <rect x={x - 27} y={y - 22} width="54" height="44" rx={corner}/>
       <text class="chalked" x={x} y={y}>"{piece.number}"</text>
+      if is_aside { <text class="note" x={x} y={y + 11}>"aside"</text> }
       <text class="size" x={x} y={size_y}>"{piece.size}"</text>
     </g>
   }

@@ -5,6 +5,7 @@ import ../parts/piece_form { PieceForm }
 import ../parts/piece_table { PieceTable }
 import ../pieces { Color, Kind, Piece }
 import ../workday
+import ../yard { Change }
 
 // These outlast the screen, so a look at another tab doesn't lose a half-typed piece.
 var drafts = Kind.all.map(_ => Draft {})
@@ -27,8 +28,8 @@ view Correction(kind: Kind, piece: Piece, on.close) {
   var draft = Draft {}
   var color = piece.color
 
-  fn remove() {
-    workday.apply_or_say_why(:remove(kind, piece))
+  fn close_with(change: Change) {
+    workday.apply_or_say_why(change)
     on.close()
   }
 
@@ -37,7 +38,15 @@ view Correction(kind: Kind, piece: Piece, on.close) {
     is_fitted = workday.yard.stock.is_fitted(kind, piece)
     <div class="heading">
       <h2>"{kind.label} {piece.number}"</h2>
-      <button class="danger" disabled={is_fitted} on.click={remove()}>"Remove"</button>
+      <button
+        disabled={is_fitted or workday.yard.stock.is_aside(kind, piece)}
+        on.click={close_with(:set_aside(kind, piece))}
+      >
+        "Set aside"
+      </button>
+      <button class="danger" disabled={is_fitted} on.click={close_with(:remove(kind, piece))}>
+        "Remove"
+      </button>
       <button on.click={on.close()}>"Close"</button>
     </div>
     if is_fitted and workday.yard.pair_of(kind, piece) is some(pair) {

@@ -1,5 +1,5 @@
 import test_tabs { BrowserTab, css, open_tab }
-import ../steps { enter, go_to, instruction, key_in, news, open_sample, press, rows }
+import ../steps { enter, go_to, instruction, key_in, news, open_sample, open_yard, press, rows }
 
 with test_tabs
 
@@ -153,6 +153,20 @@ test "a fitted piece has to be taken apart before it's changed" {
   go_to(tab, "Tanks")
   press(tab, "Change tank 16")
   expect tab.is_disabled("Remove") and tab.count(css("dialog .pad")) == 0
+  expect tab.is_disabled("Set aside")
   press(tab, "Take apart")
+  expect not tab.is_disabled("Set aside")
   expect not tab.is_disabled("Remove") and tab.count(css("dialog .pad")) == 1
+}
+
+test "a piece that's set aside from its list stays aside until the pencil changes its size" {
+  tab = open_yard([450.0], [449.0, 448.5])
+  go_to(tab, "Lids")
+  for button in ["Change lid 11", "Set aside", "Change lid 11"] { press(tab, button) }
+  expect tab.is_disabled("Set aside")
+  enter(tab, "21", "449")
+  expect rows(tab) == ["12 Black 448.5 Tank 1", "21 Black 449.0 Aside"]
+  press(tab, "Change lid 21")
+  enter(tab, "", "449.1")
+  expect rows(tab) == ["12 Black 448.5 None", "21 Black 449.1 Tank 1"]
 }

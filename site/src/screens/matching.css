@@ -1,6 +1,6 @@
 .matching { flex: 1; display: flex; flex-direction: column; gap: clamp(0.5rem, 2vh, 1.5rem) }
 
-.top { display: flex; align-items: center; gap: 1.5rem }
+.top { display: flex; align-items: center; gap: clamp(0.4rem, 2vw, 1.5rem) }
 .progress { flex: 1; gap: 0.25rem; font-size: 1.25rem; font-weight: 700 }
 
 .instruction {
@@ -60,6 +60,12 @@
 }
 
 @keyframes stamp { from { scale: 1.4; opacity: 0 } }
+
+/* These stay in one row, so that they take no room from the instruction. */
+@media (max-width: 45rem) {
+  .top button { flex-direction: column; gap: 0; max-width: 4.75rem; padding: 0 0.25rem; font-size: 1rem; line-height: 1.1; white-space: normal }
+  .progress { font-size: min(1.25rem, 4.1vw); white-space: nowrap }
+}
 
 @media (orientation: portrait) {
   .instruction { --chalk: min(40cqw, 32cqh); flex-direction: column; justify-content: space-evenly; min-height: 14rem }

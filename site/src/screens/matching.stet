@@ -2,7 +2,7 @@
 import icons { Icon }
 import ../parts/drawings { LidDrawing, TankDrawing }
 import ../parts/gauge { Gauge }
-import ../pieces { Pair, Piece }
+import ../pieces { Kind, Pair, Piece }
 import ../workday
 import ./idle { Idle }
 
@@ -32,10 +32,22 @@ pub view Matching() {
     @answered = none
   }
 
+  action set_aside(kind: Kind, piece: Piece) {
+    skip if running
+
+    workday.apply_or_say_why(:set_aside(kind, piece))
+    await sleep(workday.glove_bounce)
+  }
+
   if (@answered?.pair else workday.yard.instruction()) is some(pair) {
     <section class="matching">
       <div class="top">
         <Progress/>
+        for kind in [Kind.lid, Kind.tank] {
+          <button disabled={answer.running} on.click={set_aside(kind, pair.piece(kind))}>
+            "Set {kind.name} aside"
+          </button>
+        }
         <button
           disabled={workday.yard.suggested.size < 2 or answer.running}
           on.click={workday.skip()}

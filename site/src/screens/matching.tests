@@ -93,3 +93,25 @@ test "an answer that another tab has forestalled is refused, and isn't stamped a
   tab.click("Fits")
   expect tab.texts(css(".stamp")) == ["Fits!"]
 }
+
+test "either piece can be set aside from the instruction, and Undo brings it back" {
+  tab = open_yard([450.0, 450.5], [449.0])
+  (button, said, next) = each(
+    ("Set tank aside", "Set tank 1 aside.", "Put black lid 11 on black tank 2"),
+    ("Set lid aside", "Set lid 11 aside. Tank 1 is now left over.", ""),
+  )
+  press(tab, button)
+  expect news(tab) == said and instruction(tab) == next
+  press(tab, "Undo")
+  expect instruction(tab) == "Put black lid 11 on black tank 1"
+}
+
+test "a pair that he has just answered, or not yet seen, isn't set aside" {
+  tab = open_sample()
+  tab.click("Doesn't Fit")
+  expect tab.is_disabled("Set lid aside") and tab.is_disabled("Set tank aside")
+  wait(1s)
+  tab.click("Set tank aside")
+  press(tab, "Set lid aside")
+  expect news(tab) == "Set tank 1 aside."
+}

@@ -59,3 +59,11 @@ test "the map puts the pieces in order of size, and joins the right ones" {
   expect tab.texts(css(".done .chalked")) == ["1", "28"]
   expect tab.texts(css(".alone .chalked")) == ["11", "34", "33", "6", "36", "15"]
 }
+
+test "the map marks a piece that's aside, and not as left over" {
+  tab = open_sample()
+  for button in ["Doesn't Fit", "Doesn't Fit", "Set lid aside"] { press(tab, button) }
+  go_to(tab, "Pairs")
+  expect tab.texts(css(".aside :is(.chalked, .note)")) == ["26", "aside", "1", "aside"]
+  expect tab.count(css(".aside.alone")) == 0
+}
