@@ -101,6 +101,7 @@ pub fn Logbook.undo(edit self) -> Change? {
 
 // Moving between instructions changes no pairing, so it isn't a step to undo.
 pub fn Logbook.skip(edit self) { @yard.skip() }
+pub fn Logbook.skip_check(edit self) { @yard.skip_check() }
 pub fn Logbook.go_to(edit self, tank: ChalkNumber) { @yard.go_to(tank) }
 
 // Undoing any change, such as a rejection, brings back the very same yard and pairings.

@@ -50,6 +50,7 @@ test "all afternoon the facts are his, the plan is the best there is, and Undo r
     }
 
     if rng.below(10) == 0 { book.skip() }
+    if rng.below(10) == 0 { book.skip_check() }
 
     // A tab that's out of date may ask for any earlier change again.
     before = copy book.yard

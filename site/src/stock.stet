@@ -5,6 +5,9 @@ import ./pieces { ChalkNumber, Clearance, Kind, Mark, Pair, Piece, share_nothing
 
 pub type Refusal = number_taken | is_fitted | out_of_date
 
+// A piece that's aside.
+pub data Suspect { kind: Kind, piece: Piece }
+
 pub type Stock {
   pub readonly tanks: List<Piece> = [],
   pub readonly lids: List<Piece> = [],
@@ -59,6 +62,22 @@ pub fn Stock.misses_of(self, kind: Kind, piece: Piece) -> List<Miss> {
 
 pub fn Stock.is_aside(self, kind: Kind, piece: Piece) -> Bool {
   @aside_by_hand.has(piece.mark(kind)) or @misses_of(kind, piece).size >= misses_to_go_aside
+}
+
+// The tanks that are aside and then the lids, by number.
+pub fn Stock.suspects(self) -> List<Suspect> {
+  claim every suspect: Suspect {
+    result.has(suspect) == (@pieces(suspect.kind).has(suspect.piece) and @is_aside(suspect.kind, suspect.piece))
+  }
+
+  @suspects_of(:tank) + @suspects_of(:lid)
+}
+
+pub fn Stock.suspects_of(self, kind: Kind) -> List<Suspect> {
+  @pieces(kind)
+    .filter(piece => @is_aside(kind, piece))
+    .sorted_by(piece => piece.number)
+    .map(piece => Suspect { kind, piece })
 }
 
 // The pieces that are to be matched.

@@ -1,10 +1,10 @@
 // The stock together with its suggested pairs. Every change to either goes through `Yard.apply`.
 import json { Json }
-import ./pieces { ChalkNumber, Clearance, Kind, Pair, Piece }
+import ./pieces { ChalkNumber, Clearance, Kind, Mark, Pair, Piece }
 import ./plan { best_plan, is_plan }
 import ./promises
 import ./sample { sample_stock }
-import ./stock { Refusal, Stock }
+import ./stock { Refusal, Stock, Suspect }
 
 pub type Change =
   | add(Kind, Piece)
@@ -26,6 +26,9 @@ pub type Yard {
 
   // The number of the tank that he has worked his way up to.
   place: ChalkNumber = 0,
+
+  // The piece that he has skipped to on Check.
+  check_place: Mark? = none,
 }
   claim is_plan(@stock, @suggested)
   claim every method except [apply] { @stock == old @stock and @suggested == old @suggested }
@@ -104,7 +107,9 @@ pub fn Yard.apply(edit self, change: Change) {
     :load_sample => (stock, place) = (sample_stock, 0)
   }
 
-  self = Yard { suggested: best_plan(stock, @suggested), stock, place }
+  // Check starts from the top whenever it gets another piece.
+  check_place = if stock.suspects().size > @stock.suspects().size { none } else { @check_place }
+  self = Yard { suggested: best_plan(stock, @suggested), stock, place, check_place }
 }
 
 // The fitted or suggested pair that this piece is in.
@@ -132,4 +137,26 @@ pub fn Yard.go_to(edit self, tank: ChalkNumber) { @place = tank }
 
 fn Yard.position(self) -> Size {
   @suggested.find_where(pair => pair.tank.number >= @place) else 0
+}
+
+// The piece to measure now. After the last, it goes round to any that were skipped.
+pub fn Yard.to_check(self) -> Suspect? {
+  claim (result is none) == @stock.suspects().is_empty()
+  claim if result is some(suspect) { @stock.suspects().has(suspect) }
+
+  suspects = @stock.suspects()
+  suspects.get(@check_position(suspects))
+}
+
+pub fn Yard.skip_check(edit self) {
+  suspects = @stock.suspects()
+  if suspects.is_empty() { return }
+  next = suspects[(@check_position(suspects) + 1) % suspects.size]
+  @check_place = next.piece.mark(next.kind)
+}
+
+fn Yard.check_position(self, suspects: [Suspect]) -> Size {
+  place = @check_place else return 0
+  suspects.find_where(it => (Int(it.kind), it.piece.number) >= (Int(place.kind), place.number))
+    else 0
 }

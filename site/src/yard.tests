@@ -1,4 +1,4 @@
-import ./helpers { numbers, stock_of }
+import ./helpers { black, numbers, stock_of }
 
 // Any of the lids fits tank 1 or 2, and only lid 3 fits tank 3.
 fn three_of_each() -> Yard {
@@ -62,4 +62,48 @@ test "the rest are rematched without a piece that's aside, and with it once it's
   yard.apply(:same_size(:lid, lid))
   expect yard == three_of_each()
   expect yard.apply(:same_size(:lid, lid)) fails Refusal.out_of_date
+}
+
+fn Yard.checking(self) -> Text {
+  suspect = @to_check() else return "nothing"
+  "{suspect.kind.name} {suspect.piece.number}"
+}
+
+// They're entered and set aside out of order.
+fn four_aside() -> Yard {
+  var yard = Yard()
+  for (kind, number) in [(Kind.lid, 10), (Kind.tank, 30), (Kind.lid, 2), (Kind.tank, 4)] {
+    yard.apply(:add(kind, black(number, 450.0)))
+    yard.apply(:set_aside(kind, black(number, 450.0)))
+  }
+
+  yard
+}
+
+test "Check gives the tanks and then the lids, by number, and goes round" {
+  var yard = four_aside()
+  for name in ["tank 4", "tank 30", "lid 2", "lid 10", "tank 4"] {
+    expect yard.checking() == name
+    yard.skip_check()
+  }
+}
+
+test "a piece that's skipped on Check comes up after the rest" {
+  var yard = four_aside(), checked = List<Text>()
+  yard.skip_check()
+  while yard.to_check() is some(suspect) {
+    checked.push(yard.checking())
+    yard.apply(:same_size(suspect.kind, suspect.piece))
+  }
+
+  expect checked == ["tank 30", "lid 2", "lid 10", "tank 4"]
+}
+
+test "Check starts from the top when another piece goes aside" {
+  var yard = four_aside()
+  yard.skip_check()
+  yard.apply(:add(:lid, black(7, 450.0)))
+  expect yard.checking() == "tank 30"
+  yard.apply(:set_aside(:lid, black(7, 450.0)))
+  expect yard.checking() == "tank 4"
 }
