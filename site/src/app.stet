@@ -7,6 +7,7 @@ import ./glove
 import ./leftovers { leftovers }
 import ./logbook { Logbook }
 import ./parts/new_yard { NewYard }
+import ./screens/check { Check }
 import ./screens/clearance { ClearanceScreen }
 import ./screens/entry { Entry }
 import ./screens/left_over { LeftOver }
@@ -26,7 +27,14 @@ claim before Logbook.apply(_, change) {
 // The yard is changed, taken back and saved only by way of these functions.
 claim never uses Logbook.apply except [workday.apply]
 claim never uses Logbook.undo except [workday.undo]
-claim never uses Storage.set except [workday.apply, workday.undo, workday.skip, workday.try_now]
+
+claim never uses Storage.set except [
+  workday.apply,
+  workday.undo,
+  workday.skip,
+  workday.skip_check,
+  workday.try_now,
+]
 
 view Page() { <glove.Steadied><Frame/></glove.Steadied> }
 
@@ -50,6 +58,7 @@ view Frame() {
           :lids => <Entry kind={:lid}/>
           :clearance => <ClearanceScreen/>
           :matching => <Matching/>
+          :check => <Check/>
           :pairs => <Pairs/>
           :left_over => <LeftOver/>
         }
@@ -75,6 +84,7 @@ fn figure(screen: Screen) -> Text {
     :lids => "{yard.stock.lids.size}"
     :clearance => wording.clearance(yard.stock.clearance)
     :matching => "{yard.suggested.size} to try"
+    :check => "{workday.suspects.size} aside"
     :pairs => "{yard.stock.fitted.size} fitted"
     :left_over => leftovers(yard, :tank).size.with_noun("tank", "tanks")
   }

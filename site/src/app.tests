@@ -16,10 +16,10 @@ test "an afternoon ends with shipping, which keeps the leftovers for tomorrow" {
   expect tab.is_visible("3 tanks still need a lid.")
   press(tab, "Ship fitted pairs")
   press(tab, "Not yet")
-  expect figures(tab) == "16 | 16 | 0.5–3.0 mm | 0 to try | 13 fitted | 3 tanks"
+  expect figures(tab) == "16 | 16 | 0.5–3.0 mm | 0 to try | 0 aside | 13 fitted | 3 tanks"
   press(tab, "Ship fitted pairs")
   press(tab, "Ship")
-  expect figures(tab) == "3 | 3 | 0.5–3.0 mm | 0 to try | 0 fitted | 3 tanks"
+  expect figures(tab) == "3 | 3 | 0.5–3.0 mm | 0 to try | 0 aside | 0 fitted | 3 tanks"
   press(tab, "See what's left over")
   expect tab.texts(css(".tanks h2")) == ["Tank 6", "Tank 11", "Tank 15"]
 
@@ -27,7 +27,7 @@ test "an afternoon ends with shipping, which keeps the leftovers for tomorrow" {
   enter(tab, "24", "408")
   go_to(tab, "Match")
   expect instruction(tab) == "Put black lid 24 on black tank 11"
-  expect figures(tab) == "3 | 4 | 0.5–3.0 mm | 1 to try | 0 fitted | 2 tanks"
+  expect figures(tab) == "3 | 4 | 0.5–3.0 mm | 1 to try | 0 aside | 0 fitted | 2 tanks"
 }
 
 test "a new yard is asked about first, keeps his clearance, and can be undone" {
@@ -37,15 +37,15 @@ test "a new yard is asked about first, keeps his clearance, and can be undone" {
   enter(tab, "", "3.5")
   press(tab, "New yard")
   press(tab, "Keep this yard")
-  expect figures(tab) == "16 | 16 | 0.5–3.5 mm | 13 to try | 1 fitted | 2 tanks"
+  expect figures(tab) == "16 | 16 | 0.5–3.5 mm | 13 to try | 0 aside | 1 fitted | 2 tanks"
   press(tab, "New yard")
   press(tab, "Start an empty yard")
-  expect figures(tab) == "0 | 0 | 0.5–3.5 mm | 0 to try | 0 fitted | 0 tanks"
+  expect figures(tab) == "0 | 0 | 0.5–3.5 mm | 0 to try | 0 aside | 0 fitted | 0 tanks"
   press(tab, "Undo")
-  expect figures(tab) == "16 | 16 | 0.5–3.5 mm | 13 to try | 1 fitted | 2 tanks"
+  expect figures(tab) == "16 | 16 | 0.5–3.5 mm | 13 to try | 0 aside | 1 fitted | 2 tanks"
   press(tab, "New yard")
   press(tab, "Open the sample yard")
-  expect figures(tab) == "16 | 16 | 0.5–3.0 mm | 13 to try | 0 fitted | 3 tanks"
+  expect figures(tab) == "16 | 16 | 0.5–3.0 mm | 13 to try | 0 aside | 0 fitted | 3 tanks"
 }
 
 test "a pair that another tab fits isn't shipped on the strength of an earlier question" {
@@ -94,9 +94,9 @@ test "his answers hold once entering the pieces has filled the logbook" {
   go_to(tab, "Match")
   for answer in ["Fits", "Doesn't Fit", "Fits", "Doesn't Fit"] { press(tab, answer) }
   tab.reload()
-  expect figures(tab) == "25 | 25 | 0.5–3.0 mm | 21 to try | 2 fitted | 2 tanks"
+  expect figures(tab) == "25 | 25 | 0.5–3.0 mm | 21 to try | 0 aside | 2 fitted | 2 tanks"
   press(tab, "Undo")
-  expect figures(tab) == "25 | 25 | 0.5–3.0 mm | 22 to try | 2 fitted | 1 tank"
+  expect figures(tab) == "25 | 25 | 0.5–3.0 mm | 22 to try | 0 aside | 2 fitted | 1 tank"
   expect instruction(tab) == "Put black lid 4 on black tank 4"
 }
 
@@ -116,7 +116,7 @@ test "a tab that missed another's answer doesn't ship more pairs than it asked a
   press(tab, "Ship fitted pairs")
   expect tab.is_visible("Ship 1 fitted pair?")
   press(tab, "Ship")
-  expect figures(tab) == "16 | 16 | 0.5–3.0 mm | 11 to try | 2 fitted | 3 tanks"
+  expect figures(tab) == "16 | 16 | 0.5–3.0 mm | 11 to try | 0 aside | 2 fitted | 3 tanks"
   expect tab.is_visible("The yard was changed in another tab. Please look again.")
 }
 

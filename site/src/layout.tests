@@ -7,9 +7,10 @@ with test_tabs
 test "on a tablet or a phone, the answers and the pad are in sight, and nothing is too wide" {
   set_time_limit(120s)
   tab = open_sample()
+  for _ in 0..2 { press(tab, "Doesn't Fit") }
   for (width, height) in [(1024, 768), (768, 1024), (1024, 600), (390, 800)] {
     tab.resize(width, height)
-    for screen in ["Tanks", "Clearance", "Pairs", "Left over", "Match"] {
+    for screen in ["Tanks", "Clearance", "Check", "Pairs", "Left over", "Match"] {
       go_to(tab, screen)
       expect not tab.overflows_horizontally(css("html"))
         and not tab.overflows_horizontally(css(".screen"))
@@ -20,6 +21,12 @@ test "on a tablet or a phone, the answers and the pad are in sight, and nothing 
     go_to(tab, "Lids")
     point = tab.bounding_box("Point")
     expect point.height >= 52.0 and point.y + point.height <= footer.y
+
+    go_to(tab, "Check")
+    for button in ["Same size", "Scrap", "Skip", "Point"] {
+      box = tab.bounding_box(button)
+      expect min(box.width, box.height) >= 52.0 and box.y + box.height <= footer.y
+    }
   }
 }
 
@@ -72,7 +79,9 @@ test "on every screen, a glove that lands twice does just what one landing does"
     Try the sample yard, Skip, Fits, Doesn't Fit, Fits, Fits, Undo
     Pairs 2 fitted, Tank, Take apart tank 2, Ship fitted pairs, Not yet, Ship fitted pairs, Ship
     Lids 15, Green, Next, Change lid 36, Close, Change lid 36, Next, Save, Change lid 36, Remove
-    Clearance 0.5–3.0 mm, Next, Save, New yard, Open the sample yard, New yard, Start an empty yard
+    Clearance 0.5–3.0 mm, Next, Save, New yard, Open the sample yard
+    Set lid aside, Set tank aside, Set lid aside, Check 3 aside, Skip, Same size, Save
+    Scrap, Keep it, Scrap, Scrap it, Same size, Go to Match, New yard, Start an empty yard
     """
   for button in tour.replace("\n", ", ").split_text(", ") {
     target = if steady.count(css("dialog")) > 0 {

@@ -67,7 +67,8 @@ pub fn Stock.is_aside(self, kind: Kind, piece: Piece) -> Bool {
 // The tanks that are aside and then the lids, by number.
 pub fn Stock.suspects(self) -> List<Suspect> {
   claim every suspect: Suspect {
-    result.has(suspect) == (@pieces(suspect.kind).has(suspect.piece) and @is_aside(suspect.kind, suspect.piece))
+    result.has(suspect)
+      == (@pieces(suspect.kind).has(suspect.piece) and @is_aside(suspect.kind, suspect.piece))
   }
 
   @suspects_of(:tank) + @suspects_of(:lid)

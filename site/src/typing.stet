@@ -44,7 +44,7 @@ pub fn read_number(text: Str) -> ChalkNumber {
   fail Mistake { field: :first, message: "Enter the chalked number, up to 9999." }
 }
 
-fn read_size(text: Str) -> Diameter {
+pub fn read_size(text: Str) -> Diameter {
   size = read_millimeters(text, :second)
   if size <= 0.0 {
     fail Mistake { field: :second, message: "The size has to be more than 0." }

@@ -2,6 +2,7 @@
 import ./leftovers { leftovers, nearest_spare }
 import ./logbook { Step }
 import ./pieces { Clearance, Kind, Pair, Piece }
+import ./stock { Stock, Suspect }
 import ./yard { Change, Yard }
 
 pub const out_of_date = "The yard was changed in another tab. Please look again."
@@ -65,6 +66,16 @@ pub fn partner(yard: Yard, kind: Kind, piece: Piece) -> Text {
   pair = yard.pair_of(kind, piece) else return "None"
   name = if kind == :tank { "Lid {pair.lid.number}" } else { "Tank {pair.tank.number}" }
   if yard.stock.fitted.has(pair) { "{name} ✓" } else { name }
+}
+
+pub fn aside_count(count: Int) -> Text { "{count.with_noun("piece is", "pieces are")} set aside" }
+
+pub fn missed_with(stock: Stock, suspect: Suspect) -> Text? {
+  kind = suspect.kind.other()
+  partners = stock.misses_of(suspect.kind, suspect.piece)
+    .map(miss => if miss.has_shipped { "{miss.partner} (shipped)" } else { "{miss.partner}" })
+  if partners.is_empty() { return none }
+  "Didn't fit {if partners.size == 1 { kind.name } else { kind.plural }} {partners.join(" and ")}."
 }
 
 pub fn why_left_over(yard: Yard, tank: Piece) -> Text {

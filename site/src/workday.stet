@@ -14,6 +14,7 @@ pub table Screen | label: Str {
   lids           | "Lids"
   clearance      | "Clearance"
   matching       | "Match"
+  check          | "Check"
   pairs          | "Pairs"
   left_over      | "Left over"
 }
@@ -26,6 +27,7 @@ live saved = storage.slot("yard", Logbook(), area: :unsent, on.outside_change: @
 var undone: Change? = none
 
 pub live yard = @saved.value.yard
+pub live suspects = @yard.stock.suspects()
 pub live can_undo = not @saved.value.steps.is_empty()
 
 pub live news = if @undone is some(change) {
@@ -73,6 +75,7 @@ pub action undo() {
 }
 
 pub fn skip() { @saved.change(it => it.skip()) }
+pub fn skip_check() { @saved.change(it => it.skip_check()) }
 
 pub fn try_now(tank: ChalkNumber) {
   @saved.change(it => it.go_to(tank))

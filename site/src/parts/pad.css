@@ -27,3 +27,7 @@ input::placeholder { color: #6b706d }
 .pad .word { font-size: 1.35rem; line-height: 1.15 }
 .backspace { grid-area: 1 / 4 }
 .go { grid-area: 2 / 4 / 5 }
+
+@media (max-width: 30rem) {
+  .one-field label { display: flex; flex-direction: row; align-items: center; gap: 0.75rem; white-space: nowrap }
+}

@@ -1,4 +1,4 @@
-// A form of two numbers, with the pad that types them. A keyboard works too.
+// A form of one or two numbers, with the pad that types them. A keyboard works too.
 import icons { Icon }
 import ../glove
 import ../typing { Field, Key, Mistake, Typed, max_characters }
@@ -58,6 +58,23 @@ pub view PadForm(
       on.key={press(value)}
       on.go={go_on()}
     />
+  </div>
+}
+
+// Asks for just a size, which goes in the draft's second field.
+pub view SizeForm(edit draft: Draft, label: Str, on.finish) {
+  fn press(key: Key) {
+    glove.allow_repeat()
+    @draft.typed.press(:second, key)
+    @draft.message = ""
+  }
+
+  <div class="pad-form">
+    <div class="one-field" on.input={@draft.message = ""} on.keydown.enter.prevent={on.finish()}>
+      <NumberField label={label} text={edit @draft.typed.second} shown="" is_current={true}/>
+    </div>
+    <p class="mistake" role="alert">{@draft.message}</p>
+    <Pad go="Save" on.key={press(value)} on.go={on.finish()}/>
   </div>
 }
 

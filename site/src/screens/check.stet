@@ -1,0 +1,115 @@
+// The pieces that are aside, one at a time, to be measured again.
+import icons { Icon }
+import widgets/dialog
+import ../parts/drawings { LidDrawing, TankDrawing }
+import ../parts/pad { Draft, SizeForm }
+import ../pieces { Diameter, Piece }
+import ../stock { Suspect }
+import ../typing { read_size }
+import ../wording
+import ../workday
+
+action bring_back(suspect: Suspect, size: Diameter) {
+  skip if running
+
+  Suspect { kind, piece } = suspect
+  workday.apply_or_say_why(
+    if size == piece.size {
+      :same_size(kind, piece)
+    } else {
+      :correct(kind, piece, Piece { ..piece, size })
+    }
+  )
+
+  await sleep(workday.glove_bounce)
+}
+
+action ask_to_scrap(suspect: Suspect) {
+  skip if running
+
+  claim before workday.apply(_) { dialog.confirm returned true }
+
+  Suspect { kind, piece } = suspect
+  question = "Scrap {piece.color.name} {kind.name} {piece.number}?"
+  detail = "It leaves the lists, and its number can be used again."
+  if not await dialog.confirm(
+    question,
+    detail: detail,
+    accept: "Scrap it",
+    decline: "Keep it",
+    is_destructive: true,
+  ) {
+    return
+  }
+
+  // Another tab may have found it sound since he was asked.
+  if workday.suspects.has(suspect) {
+    workday.apply_or_say_why(:remove(kind, piece))
+  } else {
+    workday.say_out_of_date()
+  }
+}
+
+pub view Check() {
+  if workday.yard.to_check() is some(suspect) {
+    <section class="beside-pad">
+      <div class="suspect">
+        <h1>{wording.aside_count(workday.suspects.size)}</h1>
+        <Instruction suspect={suspect}/>
+        <div class="choices">
+          <button class="same" on.click={bring_back(suspect, suspect.piece.size)}>
+            "Same size"
+          </button>
+          <button class="danger" on.click={ask_to_scrap(suspect)}>"Scrap"</button>
+          <button disabled={workday.suspects.size < 2} on.click={workday.skip_check()}>
+            "Skip"<Icon name={icons.skip_forward}/>
+          </button>
+        </div>
+      </div>
+      // The key stops a half-typed size from passing to the next piece.
+      <NewSize suspect={suspect} key={suspect}/>
+    </section>
+  } else {
+    <section class="notice">
+      <h1>"Nothing is set aside"</h1>
+      <p>
+        "A piece comes here to be measured again if it twice doesn't fit, or if you set it aside."
+      </p>
+      <button class="primary" on.click={workday.show(:matching)}>"Go to Match"</button>
+    </section>
+  }
+}
+
+view Instruction(suspect: Suspect) {
+  Suspect { kind, piece } = suspect
+
+  <div class="instruction digits-{"{piece.number}".size}" aria-live="polite" aria-atomic="true">
+    <p class="words">"Measure {piece.color.name} {kind.name}"</p>
+    <div class="piece">
+      <div class="picture">
+        if kind == :tank {
+          <TankDrawing color={piece.color}/>
+        } else {
+          <LidDrawing color={piece.color}/>
+        }
+      </div>
+      <p class="chalk">"{piece.number}"</p>
+    </div>
+    <p class="measured">"Entered as {piece.size} mm."</p>
+    if wording.missed_with(workday.yard.stock, suspect) is some(partners) {
+      <p class="measured">{partners}</p>
+    }
+  </div>
+}
+
+view NewSize(suspect: Suspect) {
+  var draft = Draft {}
+
+  fn save() { bring_back(suspect, read_size(@draft.typed.second)) }
+
+  <SizeForm
+    draft={edit @draft}
+    label="{suspect.kind.size_label} now, mm"
+    on.finish={save() catch mistake { @draft.point_out(mistake) }}
+  />
+}

@@ -1,0 +1,103 @@
+import test_tabs { BrowserTab, css, open_tab, wait }
+import ../steps { enter, go_to, instruction, key_in, news, open_sample, open_yard, press, rows }
+
+with test_tabs
+
+fn yard_a() -> BrowserTab { open_yard([450.0, 450.5, 451.0], [449.0]) }
+fn yard_b() -> BrowserTab { open_yard([450.0], [449.0, 448.5, 448.0]) }
+
+fn miss_twice(tab: BrowserTab) {
+  for _ in 0..2 { press(tab, "Doesn't Fit") }
+}
+
+fn card(tab: BrowserTab) -> Text { tab.texts(css(".instruction p")).join(" ") }
+
+// Green tank 1 and black lid 26 are aside.
+fn open_two_aside() -> BrowserTab {
+  tab = open_sample()
+  for button in ["Doesn't Fit", "Set tank aside", "Set lid aside"] { press(tab, button) }
+  go_to(tab, "Check")
+  tab
+}
+
+test "a size that's blank or has no point is refused, and a new one brings the piece back" {
+  tab = yard_a()
+  miss_twice(tab)
+  go_to(tab, "Check")
+  saved = tab.stored(:unsent, "yard")
+  key_in(tab, "")
+  expect tab.is_visible("Enter millimeters, to the nearest tenth.")
+  key_in(tab, "4495")
+  expect tab.is_visible("That's too big. Did you miss the point?")
+  expect tab.stored(:unsent, "yard") == saved
+  tab.click("Clear")
+  key_in(tab, "449.5")
+  press(tab, "Go to Match")
+  expect instruction(tab) == "Put black lid 11 on black tank 3" and tab.is_visible("Gap 1.5 mm")
+  press(tab, "Undo")
+  go_to(tab, "Check")
+  expect card(tab) == "Measure black lid 11 Entered as 449.0 mm. Didn't fit tanks 1 and 2."
+}
+
+test "removing a lid brings its partner back, and Scrap removes a piece after a yes" {
+  tab = yard_b()
+  miss_twice(tab)
+  go_to(tab, "Lids")
+  for button in ["Change lid 11", "Remove"] { press(tab, button) }
+  expect news(tab) == "Removed lid 11. Tank 1 is back."
+  go_to(tab, "Match")
+  expect instruction(tab) == "Put black lid 13 on black tank 1"
+  press(tab, "Doesn't Fit")
+  go_to(tab, "Check")
+  for button in ["Scrap", "Keep it"] { press(tab, button) }
+  expect card(tab) == "Measure black tank 1 Entered as 450.0 mm. Didn't fit lids 12 and 13."
+  press(tab, "Scrap")
+  expect tab.is_visible("Scrap black tank 1?")
+  press(tab, "Scrap it")
+  expect tab.is_visible("Nothing is set aside") and tab.is_visible("Tanks 0")
+}
+
+test "keying in the old size is Same size, and only a new size clears a partner" {
+  tab = yard_b()
+  miss_twice(tab)
+  go_to(tab, "Lids")
+  for button in ["Change lid 11", "Set aside", "Check 2 aside", "Skip"] { press(tab, button) }
+  (size, said) =
+    each(("449", "Lid 11 is back, at the same size."), ("449.1", "Changed lid 11. Tank 1 is back."))
+  key_in(tab, size)
+  expect news(tab) == said and tab.is_visible(if size == "449" { "1 aside" } else { "0 aside" })
+}
+
+test "Skip drops a half-typed size, survives a reload, and isn't a step of Undo" {
+  tab = open_two_aside()
+  expect tab.texts(css("h1")) == ["2 pieces are set aside"]
+  expect card(tab) == "Measure green tank 1 Entered as 455.0 mm. Didn't fit lid 24."
+  for button in ["4", "Skip"] { press(tab, button) }
+  expect tab.value("Size now, mm") == ""
+  tab.reload()
+  go_to(tab, "Check")
+  expect card(tab) == "Measure black lid 26 Entered as 404.1 mm."
+  press(tab, "Undo")
+  expect news(tab) == "Undone: Set lid 26 aside." and tab.is_disabled("Skip")
+}
+
+test "a glove that lands twice on Same size, even far apart, brings back one piece" {
+  tab = open_two_aside()
+  for x in [10.0, 100.0] {
+    tab.point_at("Same size", x, 30.0)
+    tab.pointer_down()
+    tab.pointer_up()
+    wait(100ms)
+  }
+
+  expect instruction(tab) == "Measure black lid 26"
+}
+
+test "a piece that another tab brings back isn't scrapped on the strength of an earlier question" {
+  (first, second) = (open_two_aside(), open_tab("/"))
+  press(first, "Scrap")
+  for button in ["Check 2 aside", "Same size"] { press(second, button) }
+  press(first, "Scrap it")
+  expect first.is_visible("The yard was changed in another tab. Please look again.")
+  expect first.is_visible("Tanks 16")
+}
