@@ -21,6 +21,9 @@ function sheet() {
 await withPage(async (page) => {
   await page.enter("Tank", "White", tanks.map(({ number, opening }) => [number, `${opening}.0`]));
   await page.enter("Lid", "Blue", [[7, "450.0"]]);
+  await page.enter("Tank", "Blue", [[3, "451.0"]]);
+  await page.press("Match");
+  await page.press("Set tank aside");
   await page.press("Left over");
 
   // Nobody is there to answer the browser's own dialog.
@@ -37,7 +40,8 @@ await withPage(async (page) => {
   const pdf = Buffer.from(data, "base64").toString("latin1");
   const printed = [...pdf.matchAll(/\/Title \(Tank (\d+)\)/g)].map((match) => Number(match[1]));
   assert.deepEqual(printed.sort(), tanks.map((tank) => tank.number));
-  assert(pdf.includes("/Title (1 spare lid)"), "the spare lids come last");
+  assert(pdf.includes("/Title (1 spare lid)"), "the spare lids follow");
+  assert(pdf.includes("/Title (1 piece is set aside)"), "the pieces that are aside come last");
   assert(pdf.match(/\/Type \/Page\b/g).length > 1, "this many tanks need several sheets");
 
   // This is the width of A4, less its margins.
@@ -48,7 +52,7 @@ await withPage(async (page) => {
     (i > 0 ? `Under ${opening - 2}.6 mm, it may go to another tank. ` : "") +
     "There's no spare white lid.");
   assert.deepEqual(await page.run(sheet), {
-    text: `20 tanks need a lid ${cards.join(" ")} 1 spare lid Lid 7 blue, 450.0 mm`,
+    text: `20 tanks need a lid ${cards.join(" ")} 1 spare lid Lid 7 blue, 450.0 mm 1 piece is set aside Tank 3 blue, 451.0 mm`,
     isTooWide: false,
     isCutOff: false,
     maySplitACard: false,

@@ -56,10 +56,11 @@ pub view ClearanceScreen() {
 
 view Choice(choice: Tradeoff, on.choose) {
   stock = workday.yard.stock
+  tanks = stock.tanks.size - stock.suspects_of(:tank).size
 
   <button aria-pressed={choice.clearance == stock.clearance} on.click={on.choose()}>
     <span class="limit">"Up to {choice.clearance.loosest} mm"</span>
-    <progress aria-hidden="true" max={stock.tanks.size} value={choice.pairs}></progress>
+    <progress aria-hidden="true" max={tanks} value={choice.pairs}></progress>
     <span class="count">{choice.pairs.with_noun("pair", "pairs")}</span>
   </button>
 }

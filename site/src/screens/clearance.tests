@@ -1,6 +1,6 @@
 import random
 import test_tabs { css, open_tab }
-import ../steps { enter, go_to, news, open_sample, press }
+import ../steps { enter, go_to, news, open_sample, open_yard, press }
 
 with test_tabs
 
@@ -64,4 +64,12 @@ test "his clearance is always among the choices, and pressing one never moves th
 
     expect tab.count(css(".choices [aria-pressed=true]")) == 1
   }
+}
+
+test "a tank that's aside has no part in the forecast" {
+  tab = open_yard([450.0, 452.5], [449.0, 447.0])
+  press(tab, "Set tank aside")
+  go_to(tab, "Clearance")
+  expect tab.texts(css(".count")) == ["0 pairs", "0 pairs", "0 pairs", "1 pair", "1 pair", "1 pair"]
+  expect tab.count(css("progress[max='1']")) == 6
 }

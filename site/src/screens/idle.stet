@@ -3,6 +3,7 @@ import ../leftovers { leftovers }
 import ../parts/drawings { TankDrawing }
 import ../parts/shipping { ShipButton }
 import ../pieces { Color, Kind }
+import ../wording
 import ../workday
 
 const most_drawn = 16
@@ -16,6 +17,12 @@ pub view Idle() {
       [] => if stock.fitted.is_empty() { <NothingFits/> } else { <Finished/> }
       [kind] => <Missing kind={kind}/>
       else => <Welcome/>
+    }
+    if not workday.suspects.is_empty() {
+      <div class="row aside">
+        <p>"{wording.aside_count(workday.suspects.size)}."</p>
+        <button class="primary" on.click={workday.show(:check)}>"Go to Check"</button>
+      </div>
     }
   </section>
 }
@@ -43,7 +50,9 @@ view Missing(kind: Kind) {
 
 view NothingFits() {
   <h1>"There are no pairs to try"</h1>
-  <p>"Each lid is the wrong color, is outside the clearance, or has been tried already."</p>
+  if workday.suspects.is_empty() {
+    <p>"Each lid is the wrong color, is outside the clearance, or has been tried already."</p>
+  }
   <div class="row">
     <button class="primary" on.click={workday.show(:left_over)}>"See what's left over"</button>
     <button on.click={workday.show(:clearance)}>"Change the clearance"</button>
@@ -56,10 +65,10 @@ view Finished() {
 
   <Lineup colors={fitted[..min(fitted.size, most_drawn)].map(pair => pair.tank.color)}/>
   <h1>"{fitted.size.with_noun("tank", "tanks")} ready to go"</h1>
-  if waiting == 0 {
-    <p>"Every tank has a lid."</p>
-  } else {
+  if waiting > 0 {
     <p>"{waiting.with_noun("tank still needs", "tanks still need")} a lid."</p>
+  } else if fitted.size == workday.yard.stock.tanks.size {
+    <p>"Every tank has a lid."</p>
   }
   <div class="row">
     if waiting > 0 {

@@ -1,8 +1,8 @@
-// Each leftover tank with the lid that would rescue it, and then the spare lids.
+// Each leftover tank with the lid that would rescue it, then the spare lids, and then what's aside.
 import icons { Icon }
 import ../leftovers { contested_under, leftovers, rescue }
 import ../parts/drawings { Swatch, TankDrawing }
-import ../pieces { Piece }
+import ../pieces { Kind, Piece }
 import ../wording
 import ../workday
 
@@ -14,10 +14,16 @@ pub view LeftOver() {
     <div class="heading">
       if workday.yard.stock.tanks.is_empty() {
         <h1>"There are no tanks yet"</h1>
-      } else if @tanks.is_empty() {
+      } else if workday.yard.pairs().size == workday.yard.stock.tanks.size {
         <h1>"Every tank has a lid"</h1>
+      } else if @tanks.is_empty() {
+        <h1>
+          "{workday.yard.stock.suspects_of(:tank).size.with_noun("tank needs", "tanks need")} checking"
+        </h1>
       } else {
         <h1>"{@tanks.size.with_noun("tank needs", "tanks need")} a lid"</h1>
+      }
+      if not @tanks.is_empty() or not workday.suspects.is_empty() {
         <button on.click={Window.print()}><Icon name={icons.printer}/>"Print"</button>
       }
     </div>
@@ -27,16 +33,26 @@ pub view LeftOver() {
     if not @lids.is_empty() {
       <h2>{@lids.size.with_noun("spare lid", "spare lids")}</h2>
       <ul class="lids">
-        for lid in @lids key lid.number {
-          <li>
-            <Swatch color={lid.color}/>
-            <strong>" Lid {lid.number}"</strong>
-            " {lid.color.name}, {lid.size} mm"
-          </li>
+        for lid in @lids key lid.number { <Listed kind={:lid} piece={lid}/> }
+      </ul>
+    }
+    if not workday.suspects.is_empty() {
+      <h2>{wording.aside_count(workday.suspects.size)}</h2>
+      <ul class="aside">
+        for suspect in workday.suspects key suspect {
+          <Listed kind={suspect.kind} piece={suspect.piece}/>
         }
       </ul>
     }
   </section>
+}
+
+view Listed(kind: Kind, piece: Piece) {
+  <li>
+    <Swatch color={piece.color}/>
+    <strong>" {kind.label} {piece.number}"</strong>
+    " {piece.color.name}, {piece.size} mm"
+  </li>
 }
 
 view Tank(tank: Piece) {

@@ -1,5 +1,5 @@
 import test_tabs { css, open_tab }
-import ../steps { enter, go_to, open_sample, press }
+import ../steps { enter, go_to, open_sample, open_yard, press }
 
 with test_tabs
 
@@ -69,4 +69,21 @@ test "a tank says which of its sizes another leftover tank might get" {
   enter(tab, "", size)
   go_to(tab, "Left over")
   expect tab.texts(css(".tanks h2")) == [still_waiting, "Tank 3"]
+}
+
+test "a tank that's aside is listed apart, with no rescue card, and isn't said to have a lid" {
+  tab = open_yard([450.0], [449.0, 448.5, 448.0])
+  for _ in 0..2 { press(tab, "Doesn't Fit") }
+  go_to(tab, "Left over")
+  expect tab.texts(css("h1, h2"))
+    == ["1 tank needs checking", "3 spare lids", "1 piece is set aside"]
+  expect tab.texts(css(".aside li")) == ["Tank 1 black, 450.0 mm"] and tab.is_visible("Print")
+}
+
+test "a lid that's aside can be printed, even when every tank has a lid" {
+  tab = open_yard([450.0], [449.0, 448.5])
+  press(tab, "Set lid aside")
+  go_to(tab, "Left over")
+  expect tab.texts(css("h1, h2")) == ["Every tank has a lid", "1 piece is set aside"]
+  expect tab.texts(css(".aside li")) == ["Lid 11 black, 449.0 mm"] and tab.is_visible("Print")
 }
