@@ -1,5 +1,5 @@
 import test_tabs { BrowserTab, css, open_tab, wait }
-import ./steps { enter, go_to, instruction, news, open_sample, press }
+import ./steps { enter, go_to, instruction, news, open_sample, open_saved, press }
 
 with test_tabs
 
@@ -65,6 +65,18 @@ test "he's told if the saved yard is damaged" {
   tab.store(:unsent, "yard", "not a yard")
   tab.reload()
   expect news(tab) == "The saved yard couldn't be read, so this one is empty."
+}
+
+// The page saved this before it counted misses, after Doesn't Fit for lid 11 on tanks 1 and 2.
+const saved_before_misses: Str = embed "saved_before_misses.json"
+
+test "an older save opens with its pairings, its rejections and Undo, and with no misses" {
+  tab = open_saved(saved_before_misses)
+  expect tab.is_visible("0 aside") and instruction(tab) == "Put black lid 11 on black tank 3"
+  press(tab, "Doesn't Fit")
+  expect figures(tab) == "3 | 1 | 0.5–3.0 mm | 0 to try | 0 aside | 0 fitted | 3 tanks"
+  for _ in 0..2 { press(tab, "Undo") }
+  expect instruction(tab) == "Put black lid 11 on black tank 2"
 }
 
 test "he can work on when the tablet's storage is full" {
@@ -138,16 +150,18 @@ test "no button changes a yard that its tab hasn't shown" {
     ("Match", ["Fits"]),
     ("Match", ["Doesn't Fit"]),
     ("Match", ["Undo"]),
+    ("Match", ["Set lid aside"]),
     ("Match", ["New yard", "Start an empty yard"]),
     ("Match", ["New yard", "Open the sample yard"]),
     ("Tanks", ["Next", "9", "Add tank"]),
     ("Lids", ["Change lid 36", "Remove"]),
+    ("Lids", ["Change lid 36", "Set aside"]),
     ("Clearance", ["Up to 3.5 mm 14 pairs"]),
     ("Pairs", ["Take apart tank 1"]),
     ("Pairs", ["Ship fitted pairs", "Ship"]),
   ]
 
-  (screen, buttons) = ways[each(0..10)]
+  (screen, buttons) = ways[each(0..12)]
   tab = open_sample()
   press(tab, "Fits")
   go_to(tab, screen)
@@ -155,5 +169,17 @@ test "no button changes a yard that its tab hasn't shown" {
   newest = tab.stored(:unsent, "yard")
   for button in buttons { press(tab, button) }
   expect tab.stored(:unsent, "yard") == newest and news(tab) == "Lid 23 fits tank 3."
+  expect tab.is_visible("The yard was changed in another tab. Please look again.")
+}
+
+test "no button on Check changes a yard that its tab hasn't shown" {
+  set_time_limit(120s)
+  ways: List<List<Str>> = [["Same size"], ["9", "Save"], ["Scrap", "Scrap it"]]
+  tab = open_sample()
+  for button in ["Set tank aside", "Check 1 aside"] { press(tab, button) }
+  answer_unheard(tab, ["Set tank aside", "Fits"])
+  newest = tab.stored(:unsent, "yard")
+  for button in ways[each(0..3)] { press(tab, button) }
+  expect tab.stored(:unsent, "yard") == newest and news(tab) == "Lid 26 fits tank 2."
   expect tab.is_visible("The yard was changed in another tab. Please look again.")
 }

@@ -20,6 +20,73 @@ fn open_two_aside() -> BrowserTab {
   tab
 }
 
+test "a second miss sets a tank aside, and Undo takes back just that miss, even after a reload" {
+  tab = open_sample()
+  miss_twice(tab)
+  expect tab.is_visible("12 to try") and instruction(tab) == "Put black lid 26 on black tank 2"
+  go_to(tab, "Left over")
+  expect tab.texts(css(".tanks h2")) == ["Tank 6", "Tank 11", "Tank 15"]
+  go_to(tab, "Check")
+  expect card(tab) == "Measure green tank 1 Entered as 455.0 mm. Didn't fit lids 24 and 28."
+  tab.reload()
+  expect tab.is_visible("1 aside")
+  press(tab, "Undo")
+  expect tab.is_visible("0 aside") and instruction(tab) == "Put green lid 28 on green tank 1"
+  press(tab, "Doesn't Fit")
+  expect news(tab) == "Lid 28 doesn't fit tank 1. Tank 1 is set aside."
+}
+
+test "Same size brings a lid back with its rejections, and with no misses" {
+  tab = yard_a()
+  miss_twice(tab)
+  expect instruction(tab) == "" and tab.is_visible("1 piece is set aside.")
+  go_to(tab, "Left over")
+  expect tab.texts(css("h2")) == ["Tank 1", "Tank 2", "Tank 3", "1 piece is set aside"]
+  for button in ["Check 1 aside", "Same size", "Go to Match"] { press(tab, button) }
+  expect instruction(tab) == "Put black lid 11 on black tank 3"
+  press(tab, "Doesn't Fit")
+  expect tab.is_visible("0 aside") and tab.is_visible("There are no pairs to try")
+}
+
+test "a lid that's renumbered while it's aside comes back under its new number" {
+  tab = yard_b()
+  press(tab, "Set lid aside")
+  expect instruction(tab) == "Put black lid 12 on black tank 1"
+  for button in ["Lids 3", "Change lid 11"] { press(tab, button) }
+  enter(tab, "21", "")
+  for button in ["Check 1 aside", "Same size", "Go to Match"] { press(tab, button) }
+  expect instruction(tab) == "Put black lid 21 on black tank 1"
+}
+
+test "a fitted piece can't go aside, and a snugger lid that comes back doesn't part its pair" {
+  tab = yard_b()
+  for button in ["Set lid aside", "Fits"] { press(tab, button) }
+  for (screen, pencil) in [("Tanks", "Change tank 1"), ("Lids", "Change lid 12")] {
+    go_to(tab, screen)
+    press(tab, pencil)
+    expect tab.is_disabled("Set aside")
+    press(tab, "Close")
+  }
+
+  for button in ["Check 1 aside", "Same size", "Tanks 1"] { press(tab, button) }
+  expect rows(tab) == ["1 Black 450.0 Lid 12 ✓"]
+  go_to(tab, "Left over")
+  expect tab.texts(css(".lids strong")) == ["Lid 11", "Lid 13"]
+}
+
+test "a miss with a tank that has shipped still counts" {
+  tab = open_yard([450.0, 451.5, 452.0], [449.0])
+  for button in ["Doesn't Fit", "Lids 1"] { press(tab, button) }
+  enter(tab, "12", "447.5")
+  go_to(tab, "Match")
+  expect instruction(tab) == "Put black lid 12 on black tank 1"
+  for button in ["Fits", "Pairs 1 fitted", "Ship fitted pairs", "Ship"] { press(tab, button) }
+  go_to(tab, "Match")
+  for button in ["Doesn't Fit", "Go to Check"] { press(tab, button) }
+  expect card(tab)
+    == "Measure black lid 11 Entered as 449.0 mm. Didn't fit tanks 1 (shipped) and 2."
+}
+
 test "a size that's blank or has no point is refused, and a new one brings the piece back" {
   tab = yard_a()
   miss_twice(tab)
