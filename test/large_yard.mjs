@@ -33,4 +33,13 @@ await withPage(async (page) => {
   await page.sees("3 of 800 fitted");
   await page.press("Undo");
   await page.sees("2 of 800 fitted");
+
+  await page.press("Set tank aside");
+  await page.sees("2 of 799 fitted");
+  await page.open();
+  await page.press("Check");
+  await page.sees("Measure blue tank 3");
+  await page.press("Same size");
+  await page.press("Go to Match");
+  await page.sees("2 of 800 fitted");
 });

@@ -1,5 +1,6 @@
 #!/usr/bin/env node
-// The instruction is in huge dark type on a pale ground, and is whole, however long its numbers are.
+// The instructions on Match and Check are whole, and in huge dark type on a pale ground, however long
+// their numbers are.
 import assert from "node:assert/strict";
 import { withPage } from "./browser.mjs";
 
@@ -40,7 +41,7 @@ async function measure(png) {
     frame,
     ground: shades[Math.floor(shades.length / 2)],
     footer: boxOf(document.querySelector("footer")),
-    answers: all(".answers button").map(boxOf),
+    answers: all(".answers button, .choices button").map(boxOf),
     drawings: all(".instruction svg").map((element) => ({ text: "a drawing", box: boxOf(element) })),
     texts: all(".words, .chalk, .measured").map((element) => {
       const range = new Range();
@@ -66,10 +67,11 @@ const overlap = (a, b) =>
 const isInside = (a, b) =>
   a.left >= b.left - 0.5 && a.right <= b.right + 0.5 && a.top >= b.top - 0.5 && a.bottom <= b.bottom + 0.5;
 
-function* faults({ frame, ground, footer, answers, drawings, texts }, screen) {
+function* faults({ frame, ground, footer, answers, drawings, texts }, screen, buttons) {
   const inSight = { left: 0, top: 0, right: screen.width, bottom: Math.min(footer.top, screen.height) };
   if (![frame, ...answers].every((box) => isInside(box, inSight))) yield "he has to scroll";
-  if (answers.length !== 2 || answers.some((box) => box.height < 88 || box.width < 160)) yield "an answer is too small";
+  if (answers.length !== buttons.count) yield "an answer is missing";
+  if (answers.some((box) => box.height < buttons.height || box.width < buttons.width)) yield "an answer is too small";
   if (ground < 0.8) yield "the ground isn't pale";
 
   for (const { kind, text, lines, size, ink, ground } of texts) {
@@ -86,6 +88,24 @@ function* faults({ frame, ground, footer, answers, drawings, texts }, screen) {
   }
 }
 
+// Returns what's wrong with the instruction that's showing, on each screen.
+async function inspect(page, texts, buttons) {
+  const found = [];
+  await page.sees(texts[0]);
+  for (const screen of screens) {
+    for (const scheme of ["light", "dark"]) {
+      const { width, height } = screen;
+      await page.send("Emulation.setDeviceMetricsOverride", { width, height, deviceScaleFactor: 1, mobile: false });
+      await page.send("Emulation.setEmulatedMedia", { features: [{ name: "prefers-color-scheme", value: scheme }] });
+      const seen = await page.run(measure, (await page.send("Page.captureScreenshot")).data);
+      assert.deepEqual(seen.texts.map((part) => part.text), texts);
+      for (const fault of faults(seen, screen, buttons)) found.push(`${width}×${height}, ${scheme}, ${texts}: ${fault}`);
+    }
+  }
+
+  return found;
+}
+
 await withPage(async (page) => {
   const found = [];
   for (const [tank, lid] of pairs) {
@@ -94,21 +114,13 @@ await withPage(async (page) => {
     await page.enter("Tank", "Green", [[tank, "1888.8"]]);
     await page.enter("Lid", "Green", [[lid, "1888.0"]]);
     await page.press("Match");
-    await page.sees("Put green lid");
+    const toMatch = ["Put green lid", `${lid}`, "1888.0 mm", "on green tank", `${tank}`, "1888.8 mm"];
+    found.push(...await inspect(page, toMatch, { count: 2, width: 160, height: 88 }));
 
-    for (const screen of screens) {
-      for (const scheme of ["light", "dark"]) {
-        const { width, height } = screen;
-        await page.send("Emulation.setDeviceMetricsOverride", { width, height, deviceScaleFactor: 1, mobile: false });
-        await page.send("Emulation.setEmulatedMedia", { features: [{ name: "prefers-color-scheme", value: scheme }] });
-        const seen = await page.run(measure, (await page.send("Page.captureScreenshot")).data);
-        assert.deepEqual(
-          seen.texts.map((part) => part.text),
-          ["Put green lid", `${lid}`, "1888.0 mm", "on green tank", `${tank}`, "1888.8 mm"],
-        );
-        for (const fault of faults(seen, screen)) found.push(`${width}×${height}, ${scheme}, tank ${tank}: ${fault}`);
-      }
-    }
+    await page.press("Set tank aside");
+    await page.press("Go to Check");
+    const toCheck = ["Measure green tank", `${tank}`, "Entered as 1888.8 mm."];
+    found.push(...await inspect(page, toCheck, { count: 3, width: 88, height: 52 }));
   }
 
   assert(found.length === 0, found.join("\n"));

@@ -26,6 +26,7 @@ await withPage(async (page) => {
     ["Tanks", "Lid 24 ✓"],
     ["Lids", "Tank 1 ✓"],
     ["Clearance", "Up to 3.0 mm 13 pairs"],
+    ["Check", "Nothing is set aside"],
     ["Pairs", "13 pairs, 1 fitted"],
     ["Left over", "3 tanks need a lid"],
   ]) {
