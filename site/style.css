@@ -86,7 +86,7 @@ progress::-webkit-progress-bar { height: 100%; background: none }
 [role="tablist"] {
   flex: none;
   display: grid;
-  grid-template-columns: repeat(7, 1fr);
+  grid-template-columns: 1fr 1fr 1.25fr repeat(4, 1fr);
   gap: 0.35rem;
   width: auto;
   margin: 0;
@@ -100,7 +100,7 @@ progress::-webkit-progress-bar { height: 100%; background: none }
 
 @media (max-width: 45rem) {
   .notice :is(.row, button) { width: 100%; min-height: 4rem }
-  [role="tablist"] { grid-template-columns: repeat(4, 1fr); gap: 0 }
+  [role="tablist"] { grid-template-columns: 1fr 1fr 1.3fr 1fr; gap: 0 }
 }
 
 /* A heading, and then its buttons. */
