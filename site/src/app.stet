@@ -7,7 +7,7 @@ import ./glove
 import ./leftovers { leftovers }
 import ./logbook { Logbook }
 import ./parts/new_yard { NewYard }
-import ./screens/check { Check }
+import ./screens/check { Check, scrap }
 import ./screens/clearance { ClearanceScreen }
 import ./screens/entry { Entry }
 import ./screens/left_over { LeftOver }
@@ -23,6 +23,9 @@ const config = site.Config { offline: site.Offline { files: ["icon.svg"] } }
 claim before Logbook.apply(_, change) {
   if change is :ship { dialog.confirm returned true }
 }
+
+// The same goes for scrapping a piece.
+claim before scrap(_) { dialog.confirm returned true }
 
 // The yard is changed, taken back and saved only by way of these functions.
 claim never uses Logbook.apply except [workday.apply]

@@ -48,6 +48,18 @@ pub fn Logbook.apply(edit self, change: Change) {
     promises.does_just_that(old @yard.stock, change, @yard.stock)
   }
 
+  claim if succeeds {
+    @yard.stock.misses == promises.misses_after(old @yard.stock, change)
+  }
+
+  claim if succeeds {
+    promises.sets_aside_rightly(old @yard.stock, change, @yard.stock)
+  }
+
+  claim if succeeds {
+    @yard.stock.aside_by_hand == promises.by_hand_after(old @yard.stock, change)
+  }
+
   claim promises.invents_no_answer(old @yard.stock, change, @yard.stock)
   claim promises.keeps_fitted(old @yard.stock, change, @yard.stock)
   claim if succeeds {
@@ -70,6 +82,7 @@ pub fn Logbook.apply(edit self, change: Change) {
 
   before = copy @yard
   @yard.apply(change)
+  proof promises.aside_follows(before, change, @yard.stock)
   @steps.push(Step { change, before })
   @steps.remove_range(0, first_to_keep(@yard, @steps))
 }
@@ -104,7 +117,8 @@ pub fn Logbook.skip(edit self) { @yard.skip() }
 pub fn Logbook.skip_check(edit self) { @yard.skip_check() }
 pub fn Logbook.go_to(edit self, tank: ChalkNumber) { @yard.go_to(tank) }
 
-// Undoing any change, such as a rejection, brings back the very same yard and pairings.
+// Undoing any change, such as a rejection, brings back the very same yard: its pairings, its misses
+// and the pieces that were aside.
 pub fn undo_is_exact(take book: Logbook, change: Change) -> Bool {
   claim if succeeds { result }
 

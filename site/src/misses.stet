@@ -14,6 +14,10 @@ pub Miss is Json {
   has_shipped as "s"
 }
 
+pub fn count_misses(misses: [Miss], piece: Mark) -> Int {
+  misses.count(miss => miss.piece == piece)
+}
+
 pub fn Miss.is_with(self, other: Mark) -> Bool {
   other.kind != @piece.kind and other.number == @partner and not @has_shipped
 }

@@ -1,10 +1,13 @@
 // What a change has to do to the yard. `Yard.apply` claims these, and so does `Logbook.apply`,
 // which is what the page calls. None of them calls the code that makes the change.
+import ./misses { Miss }
 import ./pieces { Kind, Mark, Pair, Piece }
 import ./plan { is_plan }
 import ./sample { sample_stock }
 import ./stock { Stock }
 import ./yard { Change, Yard }
+
+part proofs/promises
 
 // Whether the change has to be accepted. Any other has to be refused.
 pub spec fn is_acceptable(yard: Yard, change: Change) -> Bool {
@@ -72,6 +75,104 @@ spec fn is_rejected_after(before: Stock, change: Change, pair: Pair) -> Bool {
   }
 }
 
+// A piece goes aside, or comes back, just as it should.
+pub spec fn sets_aside_rightly(before: Stock, change: Change, after: Stock) -> Bool {
+  every kind: Kind {
+    every piece in listed(after, kind) {
+      is_aside(after, kind, piece) == is_aside_after(before, change, kind, piece)
+    }
+  }
+}
+
+spec fn is_aside_after(before: Stock, change: Change, kind: Kind, piece: Piece) -> Bool {
+  was_aside = is_aside(before, kind, piece)
+  match change {
+    :reject(pair) if pair.piece(kind) == piece => any miss in before.misses {
+      is_its_own(miss, kind, piece)
+    }
+    :set_aside(its_kind, it) if its_kind == kind and it == piece => true
+    :same_size(its_kind, it) | :add(its_kind, it) if its_kind == kind and it == piece => false
+    :correct(its_kind, was, now) if its_kind == kind and now == piece =>
+      now.size == was.size and is_aside(before, kind, was)
+    :correct(its_kind, was, now) if now.size != was.size =>
+      was_aside and not is_freed(before, kind, piece, its_kind, was)
+    :remove(its_kind, removed) => was_aside and not is_freed(before, kind, piece, its_kind, removed)
+    :clear | :load_sample => false
+    else => was_aside
+  }
+}
+
+// Whether a piece missed with the one that was at fault, and wasn't set aside by hand.
+spec fn is_freed(stock: Stock, kind: Kind, piece: Piece, its_kind: Kind, at_fault: Piece) -> Bool {
+  not is_aside_by_hand(stock, kind, piece) and any miss in stock.misses {
+    is_its_own(miss, kind, piece) and is_with(miss, its_kind, at_fault)
+  }
+}
+
+// All the pieces that are aside by his own hand after a change.
+pub spec fn by_hand_after(before: Stock, change: Change) -> [Mark] {
+  marks = before.aside_by_hand
+  match change {
+    :set_aside(kind, piece) => marks + [Mark { kind, number: piece.number }]
+    :correct(kind, was, now) if now.size == was.size => marks.map(mark => {
+      if mark == Mark { kind, number: was.number } {
+        Mark { kind, number: now.number }
+      } else {
+        mark
+      }
+    })
+    :correct(kind, piece, _) | :remove(kind, piece) | :same_size(kind, piece) =>
+      marks.filter(mark => mark != Mark { kind, number: piece.number })
+    :clear | :load_sample => []
+    else => marks
+  }
+}
+
+// All the misses that there are after a change.
+pub spec fn misses_after(before: Stock, change: Change) -> [Miss] {
+  misses = before.misses
+  match change {
+    :reject(pair) => misses + [
+      Miss { piece: Mark { kind: :tank, number: pair.tank.number }, partner: pair.lid.number },
+      Miss { piece: Mark { kind: :lid, number: pair.lid.number }, partner: pair.tank.number },
+    ]
+    :confirm(pair) => without_its_own(without_its_own(misses, :tank, pair.tank), :lid, pair.lid)
+    :same_size(kind, piece) => without_its_own(misses, kind, piece)
+    :correct(kind, was, now) if now.size == was.size => misses.map(miss => Miss {
+      ..miss,
+      piece: if is_its_own(miss, kind, was) {
+        Mark { kind, number: now.number }
+      } else {
+        miss.piece
+      },
+      partner: if is_with(miss, kind, was) { now.number } else { miss.partner },
+    })
+    :correct(kind, piece, _) | :remove(kind, piece) =>
+      without_its_own(misses, kind, piece).filter(miss => not is_with(miss, kind, piece))
+    :ship => misses.map(miss => Miss {
+      ..miss,
+      has_shipped: miss.has_shipped
+        or before.fitted.any(
+          pair => is_with(miss, :tank, pair.tank) or is_with(miss, :lid, pair.lid)
+        ),
+    })
+    :clear | :load_sample => []
+    :add(_, _) | :set_aside(_, _) | :set_clearance(_) | :take_apart(_) => misses
+  }
+}
+
+spec fn without_its_own(misses: [Miss], kind: Kind, piece: Piece) -> [Miss] {
+  misses.filter(miss => not is_its_own(miss, kind, piece))
+}
+
+spec fn is_its_own(miss: Miss, kind: Kind, piece: Piece) -> Bool {
+  miss.piece == Mark { kind, number: piece.number }
+}
+
+spec fn is_with(miss: Miss, kind: Kind, piece: Piece) -> Bool {
+  miss.piece.kind != kind and miss.partner == piece.number and not miss.has_shipped
+}
+
 // Nothing counts as fitted or rejected unless he said so.
 pub spec fn invents_no_answer(before: Stock, change: Change, after: Stock) -> Bool {
   every pair in after.fitted { before.fitted.has(pair) or change == :confirm(pair) }
@@ -123,7 +224,11 @@ spec fn is_loose(stock: Stock, kind: Kind, piece: Piece) -> Bool {
 
 pub spec fn is_aside(stock: Stock, kind: Kind, piece: Piece) -> Bool {
   mark = Mark { kind, number: piece.number }
-  stock.aside_by_hand.has(mark) or stock.misses.count(miss => miss.piece == mark) >= 2
+  is_aside_by_hand(stock, kind, piece) or stock.misses.count(miss => miss.piece == mark) >= 2
+}
+
+spec fn is_aside_by_hand(stock: Stock, kind: Kind, piece: Piece) -> Bool {
+  stock.aside_by_hand.has(Mark { kind, number: piece.number })
 }
 
 spec fn has_a_fitted_piece(stock: Stock, pair: Pair) -> Bool {

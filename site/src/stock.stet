@@ -1,7 +1,8 @@
 // The facts that the yard hand has given: what he measured, what he allows, and what he has tried.
 import json { Json }
-import ./misses { Miss, misses_to_go_aside }
+import ./misses { Miss, count_misses, misses_to_go_aside }
 import ./pieces { ChalkNumber, Clearance, Kind, Mark, Pair, Piece, share_nothing, usual_clearance }
+import ./promises
 
 pub type Refusal = number_taken | is_fitted | out_of_date
 
@@ -23,8 +24,14 @@ pub type Stock {
   claim every pair in @fitted { @tanks.has(pair.tank) and @lids.has(pair.lid) }
   claim share_nothing(@fitted)
   // Only a piece that's in the yard, and isn't fitted, can have a miss or be aside.
-  claim every miss in @misses { @has_unfitted(miss.piece) }
-  claim every mark in @aside_by_hand { @has_unfitted(mark) }
+  // allow(slow-guard): there are at most two misses for each piece.
+  claim every miss in @misses { is_unfitted(miss.piece, @tanks, @lids, @fitted) }
+    and every mark in @aside_by_hand { is_unfitted(mark, @tanks, @lids, @fitted) }
+  // Once a piece is aside, it gets no more misses, and isn't set aside again.
+  // allow(slow-guard): there are at most two misses for each piece.
+  claim every miss in @misses {
+    count_misses(@misses, miss.piece) <= if @aside_by_hand.has(miss.piece) { 1 } else { 2 }
+  } and every mark in @aside_by_hand { @aside_by_hand.count(other => other == mark) == 1 }
 
 pub Stock is Json
 
@@ -33,6 +40,12 @@ fn have_own_numbers(pieces: [Piece]) -> Bool {
   every j in 0..pieces.size {
     every i in 0..j { pieces[i].number != pieces[j].number }
   }
+}
+
+fn is_unfitted(mark: Mark, tanks: [Piece], lids: [Piece], fitted: [Pair]) -> Bool {
+  pieces = if mark.kind == :tank { tanks } else { lids }
+  pieces.any(piece => piece.number == mark.number)
+    and fitted.all(pair => pair.mark(mark.kind) != mark)
 }
 
 pub fn Stock.new(clearance: Clearance = usual_clearance) -> Stock { Stock { clearance } }
@@ -52,23 +65,23 @@ pub fn Stock.is_fitted(self, kind: Kind, piece: Piece) -> Bool {
   @fitted.any(pair => pair.piece(kind).number == piece.number)
 }
 
-fn Stock.has_unfitted(self, mark: Mark) -> Bool {
-  @has_number(mark.kind, mark.number) and @fitted.all(pair => pair.mark(mark.kind) != mark)
-}
-
 pub fn Stock.misses_of(self, kind: Kind, piece: Piece) -> List<Miss> {
   @misses.filter(miss => miss.piece == piece.mark(kind))
 }
 
 pub fn Stock.is_aside(self, kind: Kind, piece: Piece) -> Bool {
-  @aside_by_hand.has(piece.mark(kind)) or @misses_of(kind, piece).size >= misses_to_go_aside
+  claim result == promises.is_aside(self, kind, piece)
+
+  mark = piece.mark(kind)
+  @aside_by_hand.has(mark) or count_misses(@misses, mark) >= misses_to_go_aside
 }
 
 // The tanks that are aside and then the lids, by number.
 pub fn Stock.suspects(self) -> List<Suspect> {
   claim every suspect: Suspect {
     result.has(suspect)
-      == (@pieces(suspect.kind).has(suspect.piece) and @is_aside(suspect.kind, suspect.piece))
+      == (@pieces(suspect.kind).has(suspect.piece)
+        and promises.is_aside(self, suspect.kind, suspect.piece))
   }
 
   @suspects_of(:tank) + @suspects_of(:lid)
@@ -108,6 +121,14 @@ pub fn Stock.add(edit self, kind: Kind, piece: Piece) {
 
 // The piece's rejections are kept, so they still hold if it's entered again just as it was.
 pub fn Stock.remove(edit self, kind: Kind, piece: Piece) {
+  claim if succeeds {
+    @misses == promises.misses_after(old self, :remove(kind, piece))
+  }
+
+  claim if succeeds {
+    @aside_by_hand == promises.by_hand_after(old self, :remove(kind, piece))
+  }
+
   @check_loose(kind, piece)
   @acquit_with_partners(piece.mark(kind))
   match kind {
@@ -125,6 +146,14 @@ pub fn Stock.correct(edit self, kind: Kind, was: Piece, now: Piece) {
 
   claim if succeeds {
     @rejected == (old @rejected).map(pair => pair.corrected(kind, was, now))
+  }
+
+  claim if succeeds {
+    @misses == promises.misses_after(old self, :correct(kind, was, now))
+  }
+
+  claim if succeeds {
+    @aside_by_hand == promises.by_hand_after(old self, :correct(kind, was, now))
   }
 
   if now.number != was.number and @has_number(kind, now.number) { fail Refusal.number_taken }
@@ -148,6 +177,14 @@ pub fn Stock.set_aside(edit self, kind: Kind, piece: Piece) {
 }
 
 pub fn Stock.bring_back(edit self, kind: Kind, piece: Piece) {
+  claim if succeeds {
+    @misses == promises.misses_after(old self, :same_size(kind, piece))
+  }
+
+  claim if succeeds {
+    @aside_by_hand == promises.by_hand_after(old self, :same_size(kind, piece))
+  }
+
   if not @pieces(kind).has(piece) or not @is_aside(kind, piece) { fail Refusal.out_of_date }
   @acquit(piece.mark(kind))
 }
@@ -173,6 +210,8 @@ pub fn Stock.set_clearance(edit self, clearance: Clearance) { @clearance = clear
 
 pub fn Stock.confirm(edit self, pair: Pair) {
   proved require @allows(pair)
+  claim @misses == promises.misses_after(old self, :confirm(pair))
+  claim @aside_by_hand == promises.by_hand_after(old self, :confirm(pair))
 
   @acquit(pair.mark(:tank))
   @acquit(pair.mark(:lid))
@@ -194,6 +233,9 @@ pub fn Stock.take_apart(edit self, pair: Pair) {
 
 // The fitted pairs leave the yard, which frees their numbers for new pieces.
 pub fn Stock.ship(edit self) {
+  claim promises.does_just_that(old self, :ship, self)
+  claim @misses == promises.misses_after(old self, :ship)
+
   self = Stock {
     ..self,
     tanks: @tanks.filter(tank => not @is_fitted(:tank, tank)),

@@ -60,6 +60,19 @@ pub proof fn does_no_harm(yard: Yard) {
   }
 
   claim every pair in yard.stock.rejected { not yard.suggested.has(pair) }
+
+  // A piece that's waiting on Check is in no pair, and nor is one with two misses.
+  claim every pair in promised {
+    every suspect in yard.stock.suspects() { pair.piece(suspect.kind) != suspect.piece }
+  }
+
+  claim every i, a in yard.stock.misses {
+    every j, b in yard.stock.misses {
+      i == j
+        or a.piece != b.piece
+        or every pair in promised { pair.piece(a.piece.kind).number != a.piece.number }
+    }
+  }
 }
 
 pub fn Yard.new() -> Yard { Yard { stock: Stock() } }
@@ -80,6 +93,11 @@ pub fn Yard.apply(edit self, change: Change) {
 
   claim succeeds == promises.is_acceptable(old self, change)
   claim if succeeds { promises.does_just_that(old @stock, change, @stock) }
+  claim if succeeds { @stock.misses == promises.misses_after(old @stock, change) }
+  claim if succeeds {
+    @stock.aside_by_hand == promises.by_hand_after(old @stock, change)
+  }
+
   claim promises.invents_no_answer(old @stock, change, @stock)
   claim promises.keeps_fitted(old @stock, change, @stock)
   claim if succeeds { promises.keeps_rejections(old @stock, change, @stock) }

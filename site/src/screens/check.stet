@@ -27,8 +27,6 @@ action bring_back(suspect: Suspect, size: Diameter) {
 action ask_to_scrap(suspect: Suspect) {
   skip if running
 
-  claim before workday.apply(_) { dialog.confirm returned true }
-
   Suspect { kind, piece } = suspect
   question = "Scrap {piece.color.name} {kind.name} {piece.number}?"
   detail = "It leaves the lists, and its number can be used again."
@@ -42,9 +40,13 @@ action ask_to_scrap(suspect: Suspect) {
     return
   }
 
+  scrap(suspect)
+}
+
+pub fn scrap(suspect: Suspect) {
   // Another tab may have found it sound since he was asked.
   if workday.suspects.has(suspect) {
-    workday.apply_or_say_why(:remove(kind, piece))
+    workday.apply_or_say_why(:remove(suspect.kind, suspect.piece))
   } else {
     workday.say_out_of_date()
   }

@@ -1,0 +1,78 @@
+part of promises
+
+// Which pieces are aside follows from what becomes of the misses, and of those set aside by hand.
+pub proof fn aside_follows(before: Yard, change: Change, after: Stock) {
+  require is_acceptable(before, change) and does_just_that(before.stock, change, after)
+  require after.misses == misses_after(before.stock, change)
+  require after.aside_by_hand == by_hand_after(before.stock, change)
+  claim sets_aside_rightly(before.stock, change, after)
+
+  prove every kind: Kind {
+    every piece in listed(after, kind) {
+      is_aside(after, kind, piece) == is_aside_after(before.stock, change, kind, piece)
+    }
+  } by {
+    one_follows(before, change, after, kind, piece)
+  }
+}
+
+proof fn one_follows(yard: Yard, change: Change, after: Stock, kind: Kind, piece: Piece) {
+  spec before = yard.stock
+
+  require is_acceptable(yard, change) and listed(after, kind).has(piece)
+  require change is :load_sample or is_listed_after(before, change, kind, piece)
+  require after.misses == misses_after(before, change)
+  require after.aside_by_hand == by_hand_after(before, change)
+
+  claim is_aside(after, kind, piece) == is_aside_after(before, change, kind, piece)
+
+  mark = Mark { kind, number: piece.number }
+  had = before.misses.count(miss => miss.piece == mark)
+  has = after.misses.count(miss => miss.piece == mark)
+  match change {
+    :reject(pair) => { prove has == had + Int(pair.piece(kind) == piece) }
+    :confirm(pair) => {
+      prove has == if pair.piece(kind) == piece { 0 } else { had }
+    }
+    :correct(its_kind, was, now) if now.size == was.size => {
+      earlier = if its_kind == kind and now == piece {
+        Mark { kind, number: was.number }
+      } else {
+        mark
+      }
+
+      prove every i, miss in before.misses {
+        (after.misses[i].piece == mark) == (miss.piece == earlier)
+      }
+
+      prove has == before.misses.count(miss => miss.piece == earlier)
+      prove after.aside_by_hand.has(mark) == before.aside_by_hand.has(earlier)
+    }
+    :correct(its_kind, at_fault, _) | :remove(its_kind, at_fault) => {
+      loses_misses(before.misses, mark, its_kind, at_fault)
+      prove had <= 2
+      prove after.aside_by_hand.has(mark)
+        == (before.aside_by_hand.has(mark) and mark != at_fault.mark(its_kind))
+      if change is :correct(_, _, now) and its_kind == kind and now == piece {
+        prove has == 0 and not after.aside_by_hand.has(mark)
+      } else {
+        prove mark != at_fault.mark(its_kind)
+        prove (has < had) == any miss in before.misses {
+          is_its_own(miss, kind, piece) and is_with(miss, its_kind, at_fault)
+        }
+      }
+    }
+    :same_size(its_kind, checked) => {
+      prove has == if its_kind == kind and checked == piece { 0 } else { had }
+    }
+    else => {}
+  }
+}
+
+proof fn loses_misses(misses: [Miss], mark: Mark, kind: Kind, at_fault: Piece) {
+  spec left =
+    without_its_own(misses, kind, at_fault).filter(miss => not is_with(miss, kind, at_fault))
+  spec lost = misses.count(miss => miss.piece == mark and is_with(miss, kind, at_fault))
+  claim left.count(miss => miss.piece == mark)
+    == if mark == at_fault.mark(kind) { 0 } else { misses.count(miss => miss.piece == mark) - lost }
+}
