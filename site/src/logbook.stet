@@ -1,9 +1,12 @@
 // The yard and its recent past. They're saved together, so that Undo still works after a reload.
 import json { Json }
-import ./pieces { ChalkNumber }
+import ./misses { Miss, count_misses }
+import ./pieces { ChalkNumber, Mark }
 import ./promises
 import ./stock { Refusal }
-import ./yard { Change, Yard }
+import ./yard { Change, Yard, does_no_harm }
+
+part proofs/logbook
 
 const max_steps = 50
 
@@ -32,6 +35,11 @@ fn bulk(yard: Yard) -> Int {
 
 fn has_room(yard: Yard, steps: [Step]) -> Bool {
   steps.size <= max_steps and bulk(yard) + steps.sum(step => bulk(step.before)) <= max_bulk
+}
+
+// The size of yard that's sure to have fifty steps of Undo, however many pieces are aside.
+spec fn is_ordinary(yard: Yard) -> Bool {
+  yard.stock.tanks.size <= 200 and yard.stock.lids.size <= 200 and yard.stock.rejected.size <= 150
 }
 
 // A frozen tab doesn't hear another's saves, so the book that he has seen may not be the newest.
@@ -80,6 +88,14 @@ pub fn Logbook.apply(edit self, change: Change) {
       and (dropped == 0 or not has_room(@yard, all[dropped - 1..]))
   }
 
+  // The last fifty changes can be undone, if the yard has been of an ordinary size all along.
+  claim if succeeds
+      and is_ordinary(@yard)
+      and is_ordinary(old @yard)
+      and every step in old @steps { is_ordinary(step.before) } {
+    @steps.size == min(old @steps.size + 1, 50)
+  }
+
   before = copy @yard
   @yard.apply(change)
   proof promises.aside_follows(before, change, @yard.stock)
@@ -92,6 +108,11 @@ fn first_to_keep(yard: Yard, steps: [Step]) -> Size {
   proved require steps.size > 0
   claim result < steps.size and (has_room(yard, steps[result..]) or result == steps.size - 1)
   claim result == 0 or not has_room(yard, steps[result - 1..])
+  claim if is_ordinary(yard) and every step in steps { is_ordinary(step.before) } {
+    result == max(steps.size - 50, 0)
+  } by {
+    ordinary_has_room(yard, steps[max(result - 1, 0)..])
+  }
 
   for first in 0..steps.size - 1 {
     if has_room(yard, steps[first..]) { return first }

@@ -123,6 +123,26 @@ test "a book that has room fits in a browser's storage, whatever its yard is ful
   expect (steps.size == 50) == (count <= if state == "aside" { 200 } else { 400 })
 }
 
+test "a book that has room fits in a browser's storage when it's mostly misses" {
+  var stock = Stock()
+  sound = Pair { tank: black(9999, 1999.9), lid: black(9999, 1999.0) }
+  for number in 9000..9650 {
+    lid = black(number, 1999.0)
+    stock.add(:lid, lid)
+    for _ in 0..2 {
+      for kind in Kind.all { stock.add(kind, sound.piece(kind)) }
+      stock.reject(Pair { ..sound, lid })
+      stock.confirm(sound)
+      stock.ship()
+    }
+  }
+
+  yard = Yard.matched(stock)
+  steps = List.filled(50, Step { change: :ship, before: yard })
+  expect stock.suspects().size == 650 and has_room(yard, steps)
+  expect json.encode(Logbook { yard, steps }).size < 4_500_000
+}
+
 test "a saved yard that breaks a rule isn't read" {
   saved = json.encode(Logbook { yard: Yard.matched(stock_of([450.0], [448.0])) })
   expect json.try_decode<Logbook>(saved) is not none
