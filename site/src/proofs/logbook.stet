@@ -5,6 +5,8 @@ proof fn ordinary_has_room(yard: Yard, steps: [Step]) {
   claim has_room(yard, steps) == (steps.size <= 50)
 
   ordinary_is_small(yard)
+
+  // Fifty-one such yards come to 96,900.
   prove every step in steps { 0 <= bulk(step.before) <= 1900 } by { ordinary_is_small(step.before) }
   sum_bounds(steps, step => bulk(step.before), 0, 1900)
 }
@@ -39,7 +41,5 @@ proof fn two_for_each(misses: [Miss], by_hand: [Mark], pieces: [Mark]) {
     two_for_each(misses, by_hand, rest)
     prove misses.count(miss => pieces.has(miss.piece))
       <= count_misses(misses, first) + misses.count(miss => rest.has(miss.piece))
-    prove by_hand.count(mark => pieces.has(mark))
-      <= by_hand.count(mark => mark == first) + by_hand.count(mark => rest.has(mark))
   }
 }
