@@ -30,6 +30,8 @@ pub fn step(last: Step, now: Yard) -> Text {
   results = match last.change {
     :reject(pair) => gone_aside(pair, now) + newly_left_over(before, now)
     :set_aside(_, _) => newly_left_over(before, now)
+    :correct(kind, was, piece) if before.stock.is_aside(kind, was) and piece.size != was.size =>
+      ["It's back, at {piece.size} mm."] + partners_back(before, now, kind)
     :remove(kind, _) | :correct(kind, _, _) => partners_back(before, now, kind)
     else => List<Text>()
   }

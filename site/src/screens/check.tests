@@ -129,8 +129,10 @@ test "keying in the old size is Same size, and only a new size clears a partner"
   miss_twice(tab)
   go_to(tab, "Lids")
   for button in ["Change lid 11", "Set aside", "Check 2 aside", "Skip"] { press(tab, button) }
-  (size, said) =
-    each(("449", "Lid 11 is back, at the same size."), ("449.1", "Changed lid 11. Tank 1 is back."))
+  (size, said) = each(
+    ("449", "Lid 11 is back, at the same size."),
+    ("449.1", "Changed lid 11. It's back, at 449.1 mm. Tank 1 is back."),
+  )
   key_in(tab, size)
   expect news(tab) == said and tab.is_visible(if size == "449" { "1 aside" } else { "0 aside" })
 }
