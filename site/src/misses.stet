@@ -30,6 +30,17 @@ pub fn Miss.renumbered(self, was: Mark, number: ChalkNumber) -> Miss {
   }
 }
 
+// A piece that moves to a free number neither gains a miss nor loses one, and nor does any other.
+pub proof fn renumbering_keeps_counts(misses: [Miss], was: Mark, number: ChalkNumber) {
+  spec after = misses.map(miss => miss.renumbered(was, number))
+
+  require number == was.number or every miss in misses { miss.piece != Mark { ..was, number } }
+
+  claim every i, miss in misses {
+    after.count(other => other.piece == after[i].piece) == count_misses(misses, miss.piece)
+  }
+}
+
 pub fn Miss.after_shipping(self, shipped: [Pair]) -> Miss {
   is_gone = shipped.any(pair => @is_with(pair.mark(:tank)) or @is_with(pair.mark(:lid)))
   Miss { ..self, has_shipped: @has_shipped or is_gone }

@@ -1,6 +1,6 @@
 // The facts that the yard hand has given: what he measured, what he allows, and what he has tried.
 import json { Json }
-import ./misses { Miss, count_misses, misses_to_go_aside }
+import ./misses { Miss, count_misses, misses_to_go_aside, renumbering_keeps_counts }
 import ./pieces { ChalkNumber, Clearance, Kind, Mark, Pair, Piece, share_nothing, usual_clearance }
 import ./promises
 
@@ -166,6 +166,7 @@ pub fn Stock.correct(edit self, kind: Kind, was: Piece, now: Piece) {
   }
 
   @rejected = @rejected.map(pair => pair.corrected(kind, was, now))
+  proof renumbering_keeps_counts(@misses, was.mark(kind), now.number)
   @misses = @misses.map(miss => miss.renumbered(was.mark(kind), now.number))
   @aside_by_hand = @aside_by_hand.map(mark => mark.renumbered(was.mark(kind), now.number))
 }
