@@ -79,6 +79,16 @@ test "an older save opens with its pairings, its rejections and Undo, and with n
   expect instruction(tab) == "Put black lid 11 on black tank 2"
 }
 
+// The page saved this before tanks could be on order, after tank 1 was set aside.
+const saved_before_orders: Str = embed "saved_before_orders.json"
+
+test "a save from before there were orders opens as it was, with its Undo" {
+  tab = open_saved(saved_before_orders)
+  expect tab.is_visible("1 aside") and instruction(tab) == "Put black lid 11 on black tank 2"
+  press(tab, "Undo")
+  expect tab.is_visible("0 aside") and instruction(tab) == "Put black lid 11 on black tank 1"
+}
+
 test "he can work on when the tablet's storage is full" {
   tab = open_sample()
   tab.set_storage_full(true)

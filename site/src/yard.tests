@@ -1,4 +1,5 @@
-import ./helpers { black, numbers, stock_of }
+import random
+import ./helpers { black, numbers, stock_of, tenths }
 
 // Any of the lids fits tank 1 or 2, and only lid 3 fits tank 3.
 fn three_of_each() -> Yard {
@@ -106,4 +107,25 @@ test "Check starts from the top when another piece goes aside" {
   expect yard.checking() == "tank 30"
   yard.apply(:set_aside(:lid, black(7, 450.0)))
   expect yard.checking() == "tank 4"
+}
+
+// The checksum comes from the matcher as it was before tanks could be on order. Many sizes are
+// alike here, so it also holds the choice among plans that are equally good.
+test "with nothing on order, the pairings are just what they always were" {
+  var rng = random.new(1), checksum = 0
+  for _ in 0..200 {
+    openings = List.filled_by(rng.below(15), _ => tenths(4500 + rng.below(8) * 5))
+    lids = List.filled_by(rng.below(15), _ => tenths(4480 + rng.below(8) * 5))
+    var yard = Yard.matched(stock_of(openings, lids))
+    for _ in 0..5 {
+      for (tank, lid) in numbers(yard.suggested) {
+        checksum = (checksum * 401 + tank * 20 + lid) % 1_000_000_007
+      }
+
+      pair = yard.suggested.get(rng.below(4)) else continue
+      yard.apply(if rng.below(4) == 0 { :confirm(pair) } else { :reject(pair) })
+    }
+  }
+
+  expect checksum == 785_090_777
 }
