@@ -27,6 +27,7 @@ pub Logbook is Json
 pub fn Logbook.new() -> Logbook { Logbook { yard: Yard() } }
 
 // How many times a piece is written out when the yard is saved. A miss takes about as much room.
+// Marks for being on order are left out, since a tank and its mark together take less than a miss.
 fn bulk(yard: Yard) -> Int {
   stock = yard.stock
   pairs = stock.fitted.size + stock.rejected.size + yard.suggested.size
@@ -68,6 +69,7 @@ pub fn Logbook.apply(edit self, change: Change) {
     @yard.stock.aside_by_hand == promises.by_hand_after(old @yard.stock, change)
   }
 
+  claim if succeeds { promises.marks_rightly(old @yard.stock, change, @yard.stock) }
   claim promises.invents_no_answer(old @yard.stock, change, @yard.stock)
   claim promises.keeps_fitted(old @yard.stock, change, @yard.stock)
   claim if succeeds {
@@ -138,8 +140,8 @@ pub fn Logbook.skip(edit self) { @yard.skip() }
 pub fn Logbook.skip_check(edit self) { @yard.skip_check() }
 pub fn Logbook.go_to(edit self, tank: ChalkNumber) { @yard.go_to(tank) }
 
-// Undoing any change, such as a rejection, brings back the very same yard: its pairings, its misses
-// and the pieces that were aside.
+// Undoing any change, such as a rejection, brings back the very same yard: its pairings, its
+// misses, the pieces that were aside and the tanks that were on order.
 pub fn undo_is_exact(take book: Logbook, change: Change) -> Bool {
   claim if succeeds { result }
 

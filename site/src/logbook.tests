@@ -31,6 +31,14 @@ fn random_change(edit rng: random.Rng, yard: Yard) -> Change {
     choices.extend([:set_aside(kind, was), :same_size(kind, was), :same_size(kind, was)])
   }
 
+  if yard.stock.tanks.get(rng.below(6)) is some(tank) {
+    choices.extend([
+      :set_on_order(tank, true),
+      :set_on_order(tank, true),
+      :set_on_order(tank, false),
+    ])
+  }
+
   choices[rng.below(choices.size)]
 }
 
@@ -106,6 +114,7 @@ test "a book that has room fits in a browser's storage, whatever its yard is ful
     lid = Piece { ..tank, color: if state == "spare" { :white } else { :black } }
     stock.add(:tank, tank)
     stock.add(:lid, lid)
+    stock.set_on_order(tank, true)
     if state == "fitted" { stock.confirm(Pair { tank, lid }) }
     if state == "rejected" or state == "aside" {
       stock.reject(Pair { tank, lid })
@@ -125,13 +134,15 @@ test "a book that has room fits in a browser's storage, whatever its yard is ful
 
 test "a book that has room fits in a browser's storage when it's mostly misses" {
   var stock = Stock()
+  kind = each(Kind.tank, Kind.lid)
   sound = Pair { tank: black(9999, 1999.9), lid: black(9999, 1999.0) }
   for number in 9000..9650 {
-    lid = black(number, 1999.0)
-    stock.add(:lid, lid)
+    piece = Piece { ..sound.piece(kind), number }
+    stock.add(kind, piece)
+    if kind == :tank { stock.set_on_order(piece, true) }
     for _ in 0..2 {
-      for kind in Kind.all { stock.add(kind, sound.piece(kind)) }
-      stock.reject(Pair { ..sound, lid })
+      for its_kind in Kind.all { stock.add(its_kind, sound.piece(its_kind)) }
+      stock.reject(sound.corrected(kind, sound.piece(kind), piece))
       stock.confirm(sound)
       stock.ship()
     }

@@ -13,6 +13,7 @@ pub data Facts {
   fitted: Set<Pair> = Set(),
   rejected: Set<Pair> = Set(),
   aside: Map<(Kind, Piece), Reason> = Map(),
+  on_order: Set<Piece> = Set(),
 
   // Each piece in the yard has a list here.
   misses: Map<(Kind, Piece), List<Partner>> = Map(),
@@ -25,6 +26,7 @@ pub fn facts_of(stock: Stock) -> Facts {
     clearance: stock.clearance,
     fitted: Set.of(stock.fitted),
     rejected: Set.of(stock.rejected),
+    on_order: Set.of(stock.tanks.filter(tank => stock.is_on_order(tank))),
   }
 
   for (kind, piece) in pieces {
@@ -60,6 +62,7 @@ pub fn Facts.after(self, change: Change, offered: [Pair]) -> Facts? {
       next.pieces.swap_remove((kind, piece))
       next.aside.swap_remove((kind, piece))
       next.misses.swap_remove((kind, piece))
+      if kind == :tank { next.on_order.swap_remove(piece) }
       for other, partners in @misses {
         if other.0 == kind or not partners.has(:in_yard(piece)) { continue }
         next.misses[other].retain(partner => partner != :in_yard(piece))
@@ -68,6 +71,7 @@ pub fn Facts.after(self, change: Change, offered: [Pair]) -> Facts? {
     }
     :correct(kind, was, now) => {
       next = try (try @after(:remove(kind, was), [])).after(:add(kind, now), [])
+      if kind == :tank and @on_order.has(was) { next.on_order.add(now) }
       if now.size == was.size {
         (next.aside, next.misses) = (@aside, @misses)
         if next.aside.swap_remove((kind, was)) is some(reason) { next.aside[(kind, now)] = reason }
@@ -110,6 +114,11 @@ pub fn Facts.after(self, change: Change, offered: [Pair]) -> Facts? {
       if next.aside.swap_remove((kind, piece)) is none { return none }
       next.misses[(kind, piece)] = []
     }
+    :set_on_order(tank, true) => {
+      if not @pieces.has((:tank, tank)) or @on_order.has(tank) { return none }
+      next.on_order.add(tank)
+    }
+    :set_on_order(tank, false) => if not next.on_order.swap_remove(tank) { return none }
     :ship => {
       next.fitted.clear()
       for gone in @fitted {
@@ -119,6 +128,7 @@ pub fn Facts.after(self, change: Change, offered: [Pair]) -> Facts? {
           next.rename_partner(kind, piece, :shipped(piece.number))
         }
 
+        next.on_order.swap_remove(gone.tank)
         next.rejected.retain(it => it.tank != gone.tank and it.lid != gone.lid)
       }
     }

@@ -21,6 +21,7 @@ pub spec fn is_acceptable(yard: Yard, change: Change) -> Bool {
     :take_apart(pair) => stock.fitted.has(pair)
     :set_aside(kind, piece) => is_loose(stock, kind, piece) and not is_aside(stock, kind, piece)
     :same_size(kind, piece) => listed(stock, kind).has(piece) and is_aside(stock, kind, piece)
+    :set_on_order(tank, asked) => stock.tanks.has(tank) and stock.on_order.has(tank.number) != asked
     :set_clearance(_) | :ship | :clear | :load_sample => true
   }
 }
@@ -157,7 +158,8 @@ pub spec fn misses_after(before: Stock, change: Change) -> [Miss] {
         ),
     })
     :clear | :load_sample => []
-    :add(_, _) | :set_aside(_, _) | :set_clearance(_) | :take_apart(_) => misses
+    :add(_, _) | :set_aside(_, _) | :set_on_order(_, _) | :set_clearance(_) | :take_apart(_) =>
+      misses
   }
 }
 
@@ -171,6 +173,23 @@ spec fn is_its_own(miss: Miss, kind: Kind, piece: Piece) -> Bool {
 
 spec fn is_with(miss: Miss, kind: Kind, piece: Piece) -> Bool {
   miss.piece.kind != kind and miss.partner == piece.number and not miss.has_shipped
+}
+
+// A tank gains or loses its mark for being on order just as it should.
+pub spec fn marks_rightly(before: Stock, change: Change, after: Stock) -> Bool {
+  every tank in after.tanks {
+    after.on_order.has(tank.number) == is_on_order_after(before, change, tank)
+  }
+}
+
+spec fn is_on_order_after(before: Stock, change: Change, tank: Piece) -> Bool {
+  match change {
+    :set_on_order(marked, asked) if marked == tank => asked
+    :add(:tank, added) if added == tank => false
+    :correct(:tank, was, now) if now == tank => before.on_order.has(was.number)
+    :clear | :load_sample => false
+    else => before.on_order.has(tank.number)
+  }
 }
 
 // Nothing counts as fitted or rejected unless he said so.

@@ -17,6 +17,7 @@ pub type Stock {
   pub readonly rejected: List<Pair> = [],
   pub readonly misses: List<Miss> = [],
   pub readonly aside_by_hand: List<Mark> = [],
+  pub readonly on_order: List<ChalkNumber> = [],
 }
   claim have_own_numbers(@tanks) and have_own_numbers(@lids)
   // The fitted pairs are made of pieces in the yard, and no piece is in two of them.
@@ -32,6 +33,9 @@ pub type Stock {
   claim every miss in @misses {
     count_misses(@misses, miss.piece) <= if @aside_by_hand.has(miss.piece) { 1 } else { 2 }
   } and every mark in @aside_by_hand { @aside_by_hand.count(other => other == mark) == 1 }
+  // Only a tank that's in the yard can be on order, so a new one never inherits the mark.
+  // allow(slow-guard): each tank is marked by hand, so there are a few hundred at most.
+  claim every number in @on_order { @tanks.any(tank => tank.number == number) }
 
 pub Stock is Json
 
@@ -64,6 +68,8 @@ pub fn Stock.has_number(self, kind: Kind, number: ChalkNumber) -> Bool {
 pub fn Stock.is_fitted(self, kind: Kind, piece: Piece) -> Bool {
   @fitted.any(pair => pair.piece(kind).number == piece.number)
 }
+
+pub fn Stock.is_on_order(self, tank: Piece) -> Bool { @on_order.has(tank.number) }
 
 pub fn Stock.misses_of(self, kind: Kind, piece: Piece) -> List<Miss> {
   @misses.filter(miss => miss.piece == piece.mark(kind))
@@ -132,7 +138,10 @@ pub fn Stock.remove(edit self, kind: Kind, piece: Piece) {
   @check_loose(kind, piece)
   @acquit_with_partners(piece.mark(kind))
   match kind {
-    :tank => @tanks.retain(tank => tank != piece)
+    :tank => {
+      @tanks.retain(tank => tank != piece)
+      @on_order.retain(number => number != piece.number)
+    }
     :lid => @lids.retain(lid => lid != piece)
   }
 }
@@ -161,7 +170,10 @@ pub fn Stock.correct(edit self, kind: Kind, was: Piece, now: Piece) {
   if now.size != was.size { @acquit_with_partners(was.mark(kind)) }
   corrected = @pieces(kind).map(piece => if piece.number == was.number { now } else { piece })
   match kind {
-    :tank => @tanks = corrected
+    :tank => {
+      @tanks = corrected
+      @on_order = @on_order.map(number => if number == was.number { now.number } else { number })
+    }
     :lid => @lids = corrected
   }
 
@@ -169,6 +181,16 @@ pub fn Stock.correct(edit self, kind: Kind, was: Piece, now: Piece) {
   proof renumbering_keeps_counts(@misses, was.mark(kind), now.number)
   @misses = @misses.map(miss => miss.renumbered(was.mark(kind), now.number))
   @aside_by_hand = @aside_by_hand.map(mark => mark.renumbered(was.mark(kind), now.number))
+}
+
+// Even a tank that's fitted or aside can be marked.
+pub fn Stock.set_on_order(edit self, tank: Piece, is_on_order: Bool) {
+  if not @tanks.has(tank) or @is_on_order(tank) == is_on_order { fail Refusal.out_of_date }
+  if is_on_order {
+    @on_order.push(tank.number)
+  } else {
+    @on_order.retain(number => number != tank.number)
+  }
 }
 
 pub fn Stock.set_aside(edit self, kind: Kind, piece: Piece) {
@@ -246,5 +268,6 @@ pub fn Stock.ship(edit self) {
       it => @fitted.all(gone => gone.tank != it.tank and gone.lid != it.lid)
     ),
     misses: @misses.map(miss => miss.after_shipping(@fitted)),
+    on_order: @on_order.filter(number => @fitted.all(gone => gone.tank.number != number)),
   }
 }

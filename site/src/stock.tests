@@ -114,3 +114,47 @@ test "a partner that he set aside by hand loses its miss, and stays aside" {
   stock.remove(:lid, first.lid)
   expect stock.misses.is_empty() and stock.is_aside(:tank, first.tank)
 }
+
+test "a tank's mark follows it through a correction, going aside and being fitted" {
+  var stock = two_of_each()
+  stock.set_on_order(first.tank, true)
+  stock.correct(:tank, first.tank, green(7, 450.5))
+  stock.add(:tank, first.tank)
+  expect stock.is_on_order(green(7, 450.5)) and not stock.is_on_order(first.tank)
+  stock.set_aside(:tank, green(7, 450.5))
+  stock.bring_back(:tank, green(7, 450.5))
+  pair = Pair { ..first, tank: black(7, 450.5) }
+  stock.correct(:tank, green(7, 450.5), pair.tank)
+  stock.confirm(pair)
+  stock.take_apart(pair)
+  expect stock.on_order == [7]
+}
+
+test "a mark goes with a tank that's removed or shipped, and not with a lid of its number" {
+  var stock = two_of_each()
+  for pair in [first, second] { stock.set_on_order(pair.tank, true) }
+  stock.correct(:lid, second.lid, black(7, 448.5))
+  stock.correct(:lid, first.lid, black(2, 449.0))
+  stock.confirm(Pair { ..first, lid: black(2, 449.0) })
+  stock.ship()
+  stock.add(:lid, second.lid)
+  stock.remove(:lid, second.lid)
+  expect stock.on_order == [2]
+  stock.remove(:tank, second.tank)
+  for pair in [first, second] { stock.add(:tank, pair.tank) }
+  expect stock.on_order.is_empty()
+}
+
+test "a tank that's fitted or aside can be marked, but not twice, and one that's gone can't" {
+  var stock = two_of_each()
+  stock.confirm(first)
+  stock.set_aside(:tank, second.tank)
+  tank = each(first.tank, second.tank)
+  for is_on_order in [true, false] {
+    stock.set_on_order(tank, is_on_order)
+    expect stock.is_on_order(tank) == is_on_order
+    expect stock.set_on_order(tank, is_on_order) fails Refusal.out_of_date
+  }
+
+  expect stock.set_on_order(green(1, 450.0), true) fails Refusal.out_of_date
+}

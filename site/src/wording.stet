@@ -18,6 +18,8 @@ pub fn change(made: Change) -> Text {
     :take_apart(pair) => "Took lid {pair.lid.number} off tank {pair.tank.number}."
     :set_aside(kind, piece) => "Set {kind.name} {piece.number} aside."
     :same_size(kind, piece) => "{kind.label} {piece.number} is back, at the same size."
+    :set_on_order(tank, true) => "Marked tank {tank.number} as on order."
+    :set_on_order(tank, false) => "Took the mark off tank {tank.number}."
     :ship => "Shipped the fitted pairs."
     :clear => "Started an empty yard."
     :load_sample => "Opened the sample yard."
@@ -29,7 +31,7 @@ pub fn step(last: Step, now: Yard) -> Text {
   before = last.before
   results = match last.change {
     :reject(pair) => gone_aside(pair, now) + newly_left_over(before, now)
-    :set_aside(_, _) => newly_left_over(before, now)
+    :set_aside(_, _) | :set_on_order(_, _) => newly_left_over(before, now)
     :correct(kind, was, piece) if before.stock.is_aside(kind, was) and piece.size != was.size =>
       ["It's back, at {piece.size} mm."] + partners_back(before, now, kind)
     :remove(kind, _) | :correct(kind, _, _) => partners_back(before, now, kind)

@@ -16,6 +16,7 @@ pub type Change =
   | take_apart(Pair)
   | set_aside(Kind, Piece)
   | same_size(Kind, Piece)
+  | set_on_order(tank: Piece, is_on_order: Bool)
   | ship
   | clear
   | load_sample
@@ -98,6 +99,7 @@ pub fn Yard.apply(edit self, change: Change) {
     @stock.aside_by_hand == promises.by_hand_after(old @stock, change)
   }
 
+  claim if succeeds { promises.marks_rightly(old @stock, change, @stock) }
   claim promises.invents_no_answer(old @stock, change, @stock)
   claim promises.keeps_fitted(old @stock, change, @stock)
   claim if succeeds { promises.keeps_rejections(old @stock, change, @stock) }
@@ -117,6 +119,7 @@ pub fn Yard.apply(edit self, change: Change) {
     :take_apart(pair) => stock.take_apart(pair)
     :set_aside(kind, piece) => stock.set_aside(kind, piece)
     :same_size(kind, piece) => stock.bring_back(kind, piece)
+    :set_on_order(tank, is_on_order) => stock.set_on_order(tank, is_on_order)
     :ship => {
       stock.ship()
       place = 0
