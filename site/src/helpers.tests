@@ -14,8 +14,10 @@ pub fn tenths(count: Int) -> Diameter {
 }
 
 // The better of two plans has the lower grade.
-pub fn grade(plan: [Pair]) -> (Int, List<Int>) {
-  (0 - plan.size, plan.map(pair => pair.tank.size.units - pair.lid.size.units).sorted().reversed())
+pub fn grade(plan: [Pair], on_order: [ChalkNumber] = []) -> (Int, Int, List<Int>) {
+  served = on_order.count(number => plan.any(pair => pair.tank.number == number))
+  gaps = plan.map(pair => pair.tank.size.units - pair.lid.size.units)
+  (0 - plan.size, 0 - served, gaps.sorted().reversed())
 }
 
 // A slow model for the search: every way to choose candidates that share no tank or lid.

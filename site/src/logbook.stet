@@ -77,6 +77,7 @@ pub fn Logbook.apply(edit self, change: Change) {
   }
 
   claim if succeeds { promises.has_most_pairs(@yard) }
+  claim if succeeds { promises.serves_most_orders(@yard) }
 
   // The earlier steps never crowd the yard out of storage.
   claim if succeeds { has_room(@yard, @steps) or @steps.size == 1 }

@@ -77,10 +77,13 @@ test "all afternoon the facts are his, the plan is the best there is, and Undo r
 
     // Colors don't compete, and taking one at a time keeps the sample within the model's reach.
     open_pairs = facts.open_pairs()
+    on_order = book.yard.stock.tanks.filter(tank => facts.on_order.has(tank)).map(it => it.number)
     for color in Color.all {
       plans = all_plans(open_pairs.filter(pair => pair.tank.color == color))
       chosen = book.yard.suggested.filter(pair => pair.tank.color == color)
-      expect chosen.all(pair => open_pairs.has(pair)) and plans.map(grade).min() == grade(chosen)
+      expect chosen.all(pair => open_pairs.has(pair))
+      expect plans.map(plan => grade(plan, on_order: on_order)).min()
+        == grade(chosen, on_order: on_order)
     }
 
     if change is :confirm(pair) {

@@ -38,21 +38,48 @@ pub fn best_plan(stock: Stock, previous: [Pair]) -> List<Pair> {
     if is_plan(stock, other) { other.size <= result.size }
   }
 
-  allowed = candidates(stock)
-  plan = search.choose(allowed, previous).sorted_by(pair => pair.tank.number)
-  scarce = scarce_pieces(allowed, plan)
-  if not is_plan(stock, plan) { panic("the search broke a rule") }
-  if not allowed.all(pair => scarce.has(mark_for(pair, scarce))) {
-    panic("the search missed a pair")
+  // Nor does any give a lid to more tanks on order, which is checked in the same way.
+  claim every other: List<Pair> {
+    if is_plan(stock, other) {
+      promises.orders_served(stock, other) <= promises.orders_served(stock, result)
+    }
   }
 
+  allowed = candidates(stock)
+  plan =
+    search.choose(allowed, previous, on_order: stock.on_order).sorted_by(pair => pair.tank.number)
+  if not is_plan(stock, plan) { panic("the search broke a rule") }
+  if not is_shown_largest(allowed, plan) { panic("the search missed a pair") }
+  if not is_shown_largest(for_orders(stock, allowed), for_orders(stock, plan)) {
+    panic("the search missed a tank on order")
+  }
+
+  plan
+}
+
+fn for_orders(stock: Stock, pairs: [Pair]) -> List<Pair> {
+  pairs.filter(pair => stock.is_on_order(pair.tank))
+}
+
+fn is_shown_largest(allowed: [Pair], plan: [Pair]) -> Bool {
+  claim every other: List<Pair> {
+    if result and share_nothing(other) and every pair in other { allowed.has(pair) } {
+      other.size <= plan.size
+    }
+  }
+
+  scarce = scarce_pieces(allowed, plan)
+  if not allowed.all(pair => scarce.has(mark_for(pair, scarce))) { return false }
+
   prove every other: List<Pair> {
-    if is_plan(stock, other) { other.size <= plan.size }
+    if share_nothing(other) and every pair in other { allowed.has(pair) } {
+      other.size <= plan.size
+    }
   } by {
     each_takes_a_scarce_piece(other, scarce)
   }
 
-  plan
+  true
 }
 
 pub fn candidates(stock: Stock) -> List<Pair> {

@@ -1,10 +1,5 @@
 import ./helpers { black, green, numbers, stock_of }
 
-fn is_shown_largest(stock: Stock, plan: [Pair]) -> Bool {
-  scarce = scarce_pieces(candidates(stock), plan)
-  candidates(stock).all(pair => scarce.has(mark_for(pair, scarce)))
-}
-
 expect best_plan(Stock(), []).is_empty()
 
 test "a plan leaves out other colors, fitted pieces and rejected pairs" {
@@ -18,6 +13,16 @@ test "a plan leaves out other colors, fitted pieces and rejected pairs" {
 test "the check turns down a plan that could have had one more pair" {
   stock = stock_of([450.0, 452.0], [449.5, 447.0])
   greedy = [Pair { tank: black(1, 450.0), lid: black(1, 449.5) }]
-  expect is_plan(stock, greedy) and not is_shown_largest(stock, greedy)
-  expect is_shown_largest(stock, best_plan(stock, greedy))
+  expect is_plan(stock, greedy) and not is_shown_largest(candidates(stock), greedy)
+  expect is_shown_largest(candidates(stock), best_plan(stock, greedy))
+}
+
+test "the check turns down a plan that has the most pairs, but leaves over a tank on order" {
+  var stock = stock_of([450.0, 451.0], [449.0])
+  evenest = best_plan(stock, [])
+  stock.set_on_order(black(2, 451.0), true)
+  wanted = for_orders(stock, candidates(stock))
+  expect is_shown_largest(candidates(stock), evenest)
+  expect not is_shown_largest(wanted, for_orders(stock, evenest))
+  expect numbers(best_plan(stock, evenest)) == [(2, 1)]
 }

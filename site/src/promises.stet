@@ -230,6 +230,19 @@ pub spec fn has_most_pairs(yard: Yard) -> Bool {
   }
 }
 
+// Nor does any other way give a lid to more tanks on order.
+pub spec fn serves_most_orders(yard: Yard) -> Bool {
+  every other: List<Pair> {
+    if is_plan(yard.stock, other) {
+      orders_served(yard.stock, other) <= orders_served(yard.stock, yard.suggested)
+    }
+  }
+}
+
+pub spec fn orders_served(stock: Stock, pairs: [Pair]) -> Int {
+  pairs.count(pair => stock.on_order.has(pair.tank.number))
+}
+
 spec fn listed(stock: Stock, kind: Kind) -> [Piece] {
   if kind == :tank { stock.tanks } else { stock.lids }
 }

@@ -1,18 +1,19 @@
 // The matching method. It chooses the most pairs that share no tank or lid. Among such choices it
-// makes the loosest gap as tight as it can be, then the next loosest, and so on.
+// gives lids to the most tanks on order, and then makes the loosest gap as tight as it can be, then
+// the next loosest, and so on.
 //
 // Tanks join one at a time, and the choice is the best for those that have joined. A newcomer may
 // take a lid from another tank, which may take one from a third, until a tank takes a free lid or
 // goes without. The search finds the cheapest such chain, as in the Hungarian method.
-import ./pieces { Pair }
+import ./pieces { ChalkNumber, Pair }
 
-// How many pairs there are at each gap, from the loosest to the tightest, and last how many weren't
-// in the previous plan. Lists compare item by item, so one looser fit outweighs any number of
-// tighter ones.
+// How many pairs have a tank that isn't on order, then how many there are at each gap, from the
+// loosest to the tightest, and last how many weren't in the previous plan. Lists compare item by
+// item, so one order outweighs all the fits, and one looser fit any number of tighter ones.
 type Cost = List<Int>
 
 // A candidate pair. Its tank and lid are counted from 0, and `rank` is its gap's place in a Cost.
-data Link { pair: Pair, tank: Size, lid: Size, rank: Size, is_new: Bool }
+data Link { pair: Pair, tank: Size, lid: Size, rank: Size, is_on_order: Bool, is_new: Bool }
 
 // A chain of swaps, as far as its last link. `cost` is what it would add, and `priced` is that plus
 // the price of the last lid.
@@ -30,23 +31,31 @@ data Search {
 }
 
 // Of the choices that are equally good, this returns one that keeps the most of `previous`.
-pub fn choose(candidates: [Pair], previous: [Pair]) -> List<Pair> {
-  var search = Search(candidates, previous)
+pub fn choose(candidates: [Pair], previous: [Pair], on_order: [ChalkNumber] = []) -> List<Pair> {
+  var search = Search(candidates, previous, on_order)
   for tank in 0..search.links_of_tank.size { search.join(tank) }
   search.chosen_for_tank.filter_map(link => link?.pair)
 }
 
-fn Search.new(candidates: [Pair], previous: [Pair]) -> Search {
+fn Search.new(candidates: [Pair], previous: [Pair], on_order: [ChalkNumber]) -> Search {
   tanks = places(candidates.map(pair => Int(pair.tank.number)))
   lids = places(candidates.map(pair => Int(pair.lid.number)))
   ranks = places(candidates.map(pair => pair.gap().units).sorted().reversed())
-  kept = Set.of(previous)
-  no_cost = List.filled(ranks.size + 1, 0)
+  (kept, ordered) = (Set.of(previous), Set.of(on_order))
+  no_cost = List.filled(ranks.size + 2, 0)
 
   var links_of_tank = List.filled(tanks.size, List<Link>())
   for pair in candidates {
-    (tank, lid, rank) = (tanks[pair.tank.number], lids[pair.lid.number], ranks[pair.gap().units])
-    links_of_tank[tank].push(Link { pair, tank, lid, rank, is_new: not kept.has(pair) })
+    (tank, lid) = (tanks[pair.tank.number], lids[pair.lid.number])
+    (rank, is_on_order) = (1 + ranks[pair.gap().units], ordered.has(pair.tank.number))
+    links_of_tank[tank].push(Link {
+      pair,
+      tank,
+      lid,
+      rank,
+      is_on_order,
+      is_new: not kept.has(pair),
+    })
   }
 
   Search {
@@ -140,7 +149,7 @@ fn Search.nearest(self, chains: [Chain?], is_settled: [Bool]) -> Chain? {
   best
 }
 
-// When some tank has to go without, this picks the chain that leaves the best fits. Returns its
+// When some tank has to go without, this picks the chain that leaves the lowest cost. Returns its
 // last link, or none if it's best to leave out the newcomer.
 fn Search.cheapest_swap(self, chains: [Chain]) -> Link? {
   var best: Link? = none, lowest = copy @no_cost
@@ -156,6 +165,7 @@ fn Search.cheapest_swap(self, chains: [Chain]) -> Link? {
 fn Search.is_taken(self, chain: Chain) -> Bool { @chosen_for_lid[chain.last.lid] is not none }
 
 fn count(edit cost: Cost, link: Link, times: Int) {
+  if not link.is_on_order { cost[0] += times }
   cost[link.rank] += times
   if link.is_new { cost[cost.size - 1] += times }
 }

@@ -34,19 +34,38 @@ test "of two lids that are alike, a tank keeps the one that it had" {
   expect choose(candidates, [candidates[had]]) == [candidates[had]]
 }
 
-test "no other choice is better, with ties and with pairs ruled out" (seed: u32) {
+test "a tank on order gets a lid, even if another has to move to a looser one" {
+  candidates = candidates_for([450.0, 449.0, 452.5], [449.5, 448.0])
+  expect numbers(choose(candidates, [])) == [(1, 1), (2, 2)]
+  expect numbers(choose(candidates, [], on_order: [1, 3])) == [(1, 2), (3, 1)]
+}
+
+// Each of the candidates' tanks is on order with that chance.
+fn random_orders(edit rng: random.Rng, candidates: [Pair], percent: Int) -> List<ChalkNumber> {
+  var on_order = List<ChalkNumber>()
+  for number in Set.of(candidates.map(pair => pair.tank.number)) {
+    if rng.below(100) < percent { on_order.push(number) }
+  }
+
+  on_order
+}
+
+test "no other choice is better, with ties, orders and pairs ruled out" (seed: u32) {
   var rng = random.new(seed)
+  percent = each(0, 50)
   for step in [1, 1, 5, 10] {
     openings = List.filled_by(2 + rng.below(5), _ => tenths(4500 + rng.below(30 / step) * step))
     lids = List.filled_by(2 + rng.below(5), _ => tenths(4480 + rng.below(30 / step) * step))
     candidates = candidates_for(openings, lids).filter(_ => rng.below(4) > 0)
     plans = all_plans(candidates)
     previous = plans[rng.below(plans.size)]
+    on_order = random_orders(edit rng, candidates, percent)
 
-    chosen = choose(candidates, previous)
-    expect plans.has(chosen)
-    best = plans.map(plan => (grade(plan), plan.count(pair => not previous.has(pair)))).min()
-    expect best == some((grade(chosen), chosen.count(pair => not previous.has(pair))))
+    chosen = choose(candidates, previous, on_order: on_order)
+    scores = plans.map(
+      plan => (grade(plan, on_order: on_order), plan.count(pair => not previous.has(pair)))
+    )
+    expect plans.find(chosen) is some(at) and scores.min() == scores[at]
   }
 }
 
@@ -68,33 +87,37 @@ test "a hundred tanks of one color each get the lid that was made for them" {
 }
 
 // One step of a way to change a plan. It makes a pair at that gap, breaks one, or does neither.
-data Move { from: Int, to: Int, gap: Int = 0, pairs: Int = 0 }
+data Move { from: Int, to: Int, gap: Int = 0, pairs: Int = 0, is_on_order: Bool = false }
 
-// Whether as many pairs could fit more evenly. Any other plan of that size differs from this one by
-// rings of moves, so this looks for a ring that gains, by Bellman and Ford's method. A tank is at
-// its number, which is under 50, a lid is 50 further on, and 0 and 50 stand for being left over.
-fn can_be_evened(candidates: [Pair], plan: [Pair]) -> Bool {
+// Whether as many pairs could serve more orders, or as many and fit more evenly. Any other plan of
+// that size differs from this one by rings of moves, so this looks for a ring that gains, by
+// Bellman and Ford's method. A tank is at its number, which is under 50, a lid is 50 further on,
+// and 0 and 50 stand for being left over.
+fn can_be_improved(candidates: [Pair], plan: [Pair], on_order: [ChalkNumber]) -> Bool {
   var moves = List<Move>()
   for pair in candidates {
     (tank, lid) = (Int(pair.tank.number), 50 + pair.lid.number)
     gap = pair.tank.size.units - pair.lid.size.units
+    is_on_order = on_order.has(pair.tank.number)
     if plan.has(pair) {
-      moves.push(Move { from: lid, to: tank, gap, pairs: -1 })
+      moves.push(Move { from: lid, to: tank, gap, pairs: -1, is_on_order })
       moves.extend([Move { from: tank, to: 0 }, Move { from: 50, to: lid }])
     } else {
-      moves.push(Move { from: tank, to: lid, gap, pairs: 1 })
+      moves.push(Move { from: tank, to: lid, gap, pairs: 1, is_on_order })
       if plan.all(it => it.tank != pair.tank) { moves.push(Move { from: 0, to: tank }) }
       if plan.all(it => it.lid != pair.lid) { moves.push(Move { from: lid, to: 50 }) }
     }
   }
 
-  // Each tally counts the pairs at each gap, from 3.0 mm down. Only a ring can keep them falling.
-  var tallies = List.filled(100, List.filled(31, 0))
+  // Each tally counts the orders lost, and then the pairs at each gap, from 3.0 mm down. Only a
+  // ring can keep them falling.
+  var tallies = List.filled(100, List.filled(32, 0))
   for _ in 0..=100 {
     var has_fallen = false
     for move in moves {
       var tally = copy tallies[move.from]
-      tally[30 - move.gap] += move.pairs
+      if move.is_on_order { tally[0] -= move.pairs }
+      tally[31 - move.gap] += move.pairs
       if tally < tallies[move.to] { (tallies[move.to], has_fallen) = (tally, true) }
     }
 
@@ -104,21 +127,27 @@ fn can_be_evened(candidates: [Pair], plan: [Pair]) -> Bool {
   true
 }
 
-test "the search for a ring finds fault with just the plans that could be more even" {
+test "the search for a ring finds fault with just the plans that could be better" {
   candidates = candidates_for([450.0, 451.0, 451.5], [449.5, 448.0, 449.0])
   plans = all_plans(candidates)
+  orders: List<List<ChalkNumber>> = [[], [3], [2, 3]]
+  on_order = orders[each(0..3)]
   for plan in plans {
-    expect can_be_evened(candidates, plan)
-      == plans.any(other => other.size == plan.size and grade(other) < grade(plan))
+    own = grade(plan, on_order: on_order)
+    expect can_be_improved(candidates, plan, on_order)
+      == plans.any(other => other.size == plan.size and grade(other, on_order: on_order) < own)
   }
 }
 
-test "in a yard of up to 49 tanks, no ring of swaps would even out the fits" (seed: u32) {
+test "in a yard of up to 49 tanks, no ring of swaps would serve an order or even out the fits" (
+  seed: u32,
+) {
   var rng = random.new(seed)
   (spread, rarity) = (20 + rng.below(200), 1 + rng.below(4))
   openings = List.filled_by(20 + rng.below(30), _ => tenths(4500 + rng.below(spread)))
   lids = List.filled_by(20 + rng.below(30), _ => tenths(4480 + rng.below(spread)))
   candidates = candidates_for(openings, lids).filter(_ => rng.below(rarity) == 0)
-  chosen = choose(candidates, choose(candidates.filter(_ => rng.below(2) == 0), []))
-  expect not can_be_evened(candidates, chosen)
+  previous = choose(candidates.filter(_ => rng.below(2) == 0), [])
+  on_order = random_orders(edit rng, candidates, each(0, 30, 80))
+  expect not can_be_improved(candidates, choose(candidates, previous, on_order: on_order), on_order)
 }

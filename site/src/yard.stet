@@ -104,6 +104,7 @@ pub fn Yard.apply(edit self, change: Change) {
   claim promises.keeps_fitted(old @stock, change, @stock)
   claim if succeeds { promises.keeps_rejections(old @stock, change, @stock) }
   claim if succeeds { promises.has_most_pairs(self) }
+  claim if succeeds { promises.serves_most_orders(self) }
 
   var stock = copy @stock, place = @place
   match change {
