@@ -35,18 +35,32 @@ pub fn rescue(tank: Piece, clearance: Clearance) -> Rescue? {
   Rescue { smallest: Diameter.of(tank.size - clearance.loosest) else 0.1, largest }
 }
 
-// A lid that a smaller tank could take may rescue some other tank, if the fits are then more even.
-// Returns the size from which that can't happen, or none if it can't in any of the rescue range.
-pub fn contested_under(yard: Yard, tank: Piece) -> Diameter? {
-  clearance = yard.stock.clearance
-  range = try rescue(tank, clearance)
-  others = rivals(yard, tank).filter(other => other.size != tank.size)
-  if others.all(other => yard.suggested.any(pair => pair.tank == other)) { return none }
+// The part of the rescue range that's sure to rescue this tank, or one that's just like it. There
+// may be none. A lid that a smaller tank could take may rescue some other tank, if the fits are
+// then more even. If this one is for stock, so may a lid that a tank on order could take.
+pub fn uncontested(yard: Yard, tank: Piece) -> Rescue? {
+  stock = yard.stock
+  range = try rescue(tank, stock.clearance)
+  others = rivals(yard, tank)
+  if not others.any(other => could_be_rescued_instead(yard, other, tank)) { return range }
 
-  next_smaller = try others.map(other => other.size).filter(size => size < tank.size).max()
-  its_largest = next_smaller - clearance.tightest
-  if its_largest < range.smallest { return none }
-  Diameter.of(its_largest + 0.1) else panic("it's no larger than the tank")
+  var smallest: Millimeters = range.smallest, largest: Millimeters = range.largest
+  for other in others {
+    if other.size < tank.size {
+      smallest = max(smallest, other.size - stock.clearance.tightest + 0.1)
+    } else if stock.is_on_order(other) and not stock.is_on_order(tank) {
+      largest = min(largest, other.size - stock.clearance.loosest - 0.1)
+    }
+  }
+
+  if smallest > largest { return none }
+  Rescue { smallest, largest }
+}
+
+fn could_be_rescued_instead(yard: Yard, rival: Piece, tank: Piece) -> Bool {
+  if yard.suggested.any(pair => pair.tank == rival) { return false }
+  is_on_order = yard.stock.is_on_order(rival)
+  if is_on_order == yard.stock.is_on_order(tank) { rival.size != tank.size } else { is_on_order }
 }
 
 // The tanks in play that could want the same lids as this one, or as one of those, and so on.

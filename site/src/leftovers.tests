@@ -40,9 +40,11 @@ test "a spare that he rejected is named as such" {
 test "a piece that's aside isn't left over or spare, and has no part in a card's advice" {
   var yard = Yard.matched(stock_of([451.0, 450.0], [440.0]))
   tank = black(1, 451.0)
-  expect contested_under(yard, tank) == 449.6 and nearest_spare(yard, tank) is not none
+  expect uncontested(yard, tank) == Rescue { smallest: 449.6, largest: 450.5 }
+  expect nearest_spare(yard, tank) is not none
   yard.apply(:set_aside(:tank, black(2, 450.0)))
   yard.apply(:set_aside(:lid, black(1, 440.0)))
   expect leftovers(yard, :tank) == [tank] and leftovers(yard, :lid).is_empty()
-  expect contested_under(yard, tank) is none and nearest_spare(yard, tank) is none
+  expect uncontested(yard, tank) == rescue(tank, usual_clearance)
+  expect nearest_spare(yard, tank) is none
 }

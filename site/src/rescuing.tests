@@ -1,6 +1,6 @@
 import random
 import ./helpers { black, numbers, stock_of, tenths }
-import ./leftovers { contested_under }
+import ./leftovers { Rescue, uncontested }
 import ./pieces { Color, Kind, usual_clearance }
 import ./stock { Stock }
 
@@ -14,6 +14,11 @@ fn random_yard(edit rng: random.Rng, step: Int = 5) -> Yard {
       stock.add(kind, piece)
       if rng.below(10) == 0 { stock.set_aside(kind, piece) }
     }
+  }
+
+  percent_on_order = each(0, 20, 60)
+  for tank in copy stock.tanks {
+    if rng.below(100) < percent_on_order { stock.set_on_order(tank, true) }
   }
 
   var yard = Yard.matched(stock)
@@ -51,13 +56,19 @@ test "a size that's shown with no warning rescues that very tank, or one that's 
   waiting = leftovers(before, :tank)
   for tank in waiting {
     range = rescue(tank, usual_clearance) else panic("it can be rescued")
-    smallest = contested_under(before, tank) else range.smallest
-    expect range.smallest <= smallest <= range.largest
-    for size in smallest.units..=range.largest.units {
+    sure = uncontested(before, tank)
+    if before.stock.on_order.is_empty() or before.stock.is_on_order(tank) {
+      expect sure?.largest == range.largest
+    }
+
+    Rescue { smallest, largest } = sure else continue
+    expect range.smallest <= smallest <= largest <= range.largest
+    for size in smallest.units..=largest.units {
       var after = copy before
       after.apply(:add(:lid, Piece { number: 99, color: tank.color, size: tenths(size) }))
       rescued = waiting.filter(other => after.pair_of(:tank, other) is not none)
       expect rescued.map(it => (it.color, it.size)) == [(tank.color, tank.size)]
+      expect before.stock.is_on_order(rescued[0]) == before.stock.is_on_order(tank)
     }
   }
 }
@@ -77,6 +88,16 @@ test "a rescue lid may free a lid for another leftover tank, if the fits are the
   // This is in the range of tank 1, and not in that of tank 3.
   yard.apply(:add(:lid, black(2, 448.0)))
   expect numbers(yard.suggested) == [(2, 2), (3, 1)]
+}
+
+test "a lid that suits a tank on order may rescue a stock tank that it doesn't suit" {
+  var yard = Yard.matched(stock_of([450.0, 450.5, 451.0], [449.0]))
+  yard.apply(:set_on_order(black(3, 451.0), true))
+  expect uncontested(yard, black(2, 450.5)) is none
+
+  // This is in the range of tank 2, and not in that of tank 1.
+  yard.apply(:add(:lid, black(2, 450.0)))
+  expect numbers(yard.suggested) == [(1, 1), (3, 2)]
 }
 
 test "a lid that he rejected and removed is no rescue when it's entered again" {

@@ -12,10 +12,11 @@ pub fn open_sample() -> BrowserTab {
 }
 
 // Black tanks that are numbered from 1, and black lids from 11.
-pub fn open_yard(openings: [Diameter], lids: [Diameter]) -> BrowserTab {
+pub fn open_yard(openings: [Diameter], lids: [Diameter], on_order: [Int] = []) -> BrowserTab {
   var book = Logbook()
   for i, size in openings { book.apply(:add(:tank, black(1 + i, size))) }
   for i, size in lids { book.apply(:add(:lid, black(11 + i, size))) }
+  for number in on_order { book.apply(:set_on_order(black(number, openings[number - 1]), true)) }
   open_saved(json.encode(book))
 }
 

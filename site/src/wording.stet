@@ -1,5 +1,5 @@
 // The sentences that the page builds from the yard's facts.
-import ./leftovers { leftovers, nearest_spare }
+import ./leftovers { Rescue, leftovers, nearest_spare }
 import ./logbook { Step }
 import ./pieces { Clearance, Kind, Pair, Piece }
 import ./stock { Stock, Suspect }
@@ -80,6 +80,19 @@ pub fn missed_with(stock: Stock, suspect: Suspect) -> Text? {
     .map(miss => if miss.has_shipped { "{miss.partner} (shipped)" } else { "{miss.partner}" })
   if partners.is_empty() { return none }
   "Didn't fit {if partners.size == 1 { kind.name } else { kind.plural }} {partners.join(" and ")}."
+}
+
+// The warning for a rescue range of which only the `sure` part is uncontested.
+pub fn contested(range: Rescue, sure: Rescue?) -> Text? {
+  part = sure else return "At any size, it may go to another tank."
+  sizes = match (part.smallest > range.smallest, part.largest < range.largest) {
+    (false, false) => return none
+    (true, false) => "Under {part.smallest} mm"
+    (false, true) => "Over {part.largest} mm"
+    (true, true) => "Under {part.smallest} or over {part.largest} mm"
+  }
+
+  "{sizes}, it may go to another tank."
 }
 
 pub fn why_left_over(yard: Yard, tank: Piece) -> Text {

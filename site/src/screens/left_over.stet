@@ -1,6 +1,6 @@
 // Each leftover tank with the lid that would rescue it, then the spare lids, and then what's aside.
 import icons { Icon }
-import ../leftovers { contested_under, leftovers, rescue }
+import ../leftovers { leftovers, rescue, uncontested }
 import ../parts/drawings { Swatch, TankDrawing }
 import ../pieces { Kind, Piece }
 import ../wording
@@ -65,8 +65,8 @@ view Tank(tank: Piece) {
       if rescue(tank, workday.yard.stock.clearance) is some(range) {
         <p>"Needs a {tank.color.name} lid of"</p>
         <p><strong>"{range.smallest}–{range.largest}"</strong>" mm"</p>
-        if contested_under(workday.yard, tank) is some(size) {
-          <p>"Under {size} mm, it may go to another tank."</p>
+        if wording.contested(range, uncontested(workday.yard, tank)) is some(warning) {
+          <p>{warning}</p>
         }
       } else {
         <p>"No lid is small enough. Check the opening's size."</p>

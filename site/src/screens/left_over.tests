@@ -1,4 +1,5 @@
 import test_tabs { css, open_tab }
+import ../pieces { Diameter }
 import ../steps { enter, go_to, open_sample, open_yard, press }
 
 with test_tabs
@@ -69,6 +70,33 @@ test "a tank says which of its sizes another leftover tank might get" {
   enter(tab, "", size)
   go_to(tab, "Left over")
   expect tab.texts(css(".tanks h2")) == [still_waiting, "Tank 3"]
+}
+
+test "a stock tank says which of its sizes a tank on order might get" {
+  tab = open_yard([452.0, 450.0, 448.0, 600.0, 601.0], [], on_order: [1, 4])
+  go_to(tab, "Left over")
+  expect tab.texts(css(".rescue")).sorted() == [
+    "Needs a black lid of 445.0–447.5 mm",
+    "Needs a black lid of 447.0–449.5 mm Under 447.6 or over 448.9 mm, it may go to another tank.",
+    "Needs a black lid of 449.0–451.5 mm",
+    "Needs a black lid of 597.0–599.5 mm",
+    "Needs a black lid of 598.0–600.5 mm Under 599.6 mm, it may go to another tank.",
+  ]
+
+  (size, rescued) = each(("448.9", "Tank 2"), ("449.0", "Tank 1"))
+  expect tab.is_visible(rescued)
+  go_to(tab, "Lids")
+  enter(tab, "1", size)
+  go_to(tab, "Left over")
+  expect not tab.is_visible(rescued)
+}
+
+test "a stock tank says so if a tank on order might get its largest sizes, or any of them" {
+  (opening, warning) = each((Diameter(451.0), "Over 447.9 mm"), (Diameter(450.0), "At any size"))
+  tab = open_yard([opening, 450.0], [], on_order: [1])
+  go_to(tab, "Left over")
+  expect tab.texts(css(".rescue"))[1]
+    == "Needs a black lid of 447.0–449.5 mm {warning}, it may go to another tank."
 }
 
 test "a tank that's aside is listed apart, with no rescue card, and isn't said to have a lid" {
