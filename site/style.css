@@ -108,6 +108,14 @@ progress::-webkit-progress-bar { height: 100%; background: none }
 .heading > :first-child { flex: 1 1 auto }
 
 dialog { width: min(36rem, 100vw - 1rem); max-width: none; max-height: calc(100dvh - 1rem); padding: 1.25rem; border: 2px solid var(--ink); background: var(--ground) }
+
+/* A tank's heading has one more button, and the pad under it has to stay in sight. */
+dialog.correction-tank { width: min(47rem, 100vw - 1rem) }
+
+@media (max-width: 45rem) {
+  .correction-tank .heading button { padding: 0 0.6rem }
+}
+
 dialog h2 { font-size: 1.6rem }
 dialog > p { margin-block: 0.5rem 1.25rem; color: var(--ink) }
 dialog .stack button { width: 100% }

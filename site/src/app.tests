@@ -1,5 +1,5 @@
 import test_tabs { BrowserTab, css, open_tab, wait }
-import ./steps { enter, go_to, instruction, news, open_sample, open_saved, press }
+import ./steps { enter, go_to, instruction, news, open_sample, open_saved, press, rows }
 
 with test_tabs
 
@@ -85,6 +85,9 @@ const saved_before_orders: Str = embed "saved_before_orders.json"
 test "a save from before there were orders opens as it was, with its Undo" {
   tab = open_saved(saved_before_orders)
   expect tab.is_visible("1 aside") and instruction(tab) == "Put black lid 11 on black tank 2"
+  go_to(tab, "Tanks")
+  expect rows(tab) == ["3 Black 451.0 None", "2 Black 450.5 Lid 11", "1 Black 450.0 Aside"]
+  go_to(tab, "Match")
   press(tab, "Undo")
   expect tab.is_visible("0 aside") and instruction(tab) == "Put black lid 11 on black tank 1"
 }
@@ -164,6 +167,7 @@ test "no button changes a yard that its tab hasn't shown" {
     ("Match", ["New yard", "Start an empty yard"]),
     ("Match", ["New yard", "Open the sample yard"]),
     ("Tanks", ["Next", "9", "Add tank"]),
+    ("Tanks", ["Change tank 16", "On order"]),
     ("Lids", ["Change lid 36", "Remove"]),
     ("Lids", ["Change lid 36", "Set aside"]),
     ("Clearance", ["Up to 3.5 mm 14 pairs"]),
@@ -171,7 +175,7 @@ test "no button changes a yard that its tab hasn't shown" {
     ("Pairs", ["Ship fitted pairs", "Ship"]),
   ]
 
-  (screen, buttons) = ways[each(0..12)]
+  (screen, buttons) = ways[each(0..13)]
   tab = open_sample()
   press(tab, "Fits")
   go_to(tab, screen)

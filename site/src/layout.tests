@@ -1,6 +1,6 @@
 // These run in Chromium, since they need real layout.
 import test_tabs { BrowserTab, css, open_tab, wait }
-import ./steps { go_to, open_sample, press }
+import ./steps { enter, go_to, open_sample, press }
 
 with test_tabs
 
@@ -26,6 +26,22 @@ test "on a tablet or a phone, the answers and the pad are in sight, and nothing 
     for button in ["Same size", "Scrap", "Skip", "Point"] {
       box = tab.bounding_box(button)
       expect min(box.width, box.height) >= 52.0 and box.y + box.height <= footer.y
+    }
+  }
+}
+
+test "on a tablet or a phone, a tank's pencil has all its buttons in sight" {
+  tab = open_sample()
+  go_to(tab, "Tanks")
+  enter(tab, "8888", "450")
+  press(tab, "Change tank 8888")
+  for (width, height) in [(1024, 768), (768, 1024), (1024, 600), (600, 960), (390, 800)] {
+    tab.resize(width, height)
+    frame = tab.bounding_box(css("dialog"))
+    for button in ["On order", "Set aside", "Remove", "Close", "Next"] {
+      box = tab.bounding_box(css("dialog button", text: button))
+      expect box.height >= 52.0 and box.y + box.height <= frame.y + frame.height
+      expect frame.y <= box.y and box.x + box.width <= frame.x + frame.width
     }
   }
 }

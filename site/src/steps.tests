@@ -16,7 +16,10 @@ pub fn open_yard(openings: [Diameter], lids: [Diameter], on_order: [Int] = []) -
   var book = Logbook()
   for i, size in openings { book.apply(:add(:tank, black(1 + i, size))) }
   for i, size in lids { book.apply(:add(:lid, black(11 + i, size))) }
-  for number in on_order { book.apply(:set_on_order(black(number, openings[number - 1]), true)) }
+  for number in on_order {
+    book.apply(:set_on_order(black(number, openings[number - 1]), true))
+  }
+
   open_saved(json.encode(book))
 }
 
@@ -60,4 +63,10 @@ pub fn rows(tab: BrowserTab) -> List<Text> {
   tab.texts(css("tbody :is(th, td):not(:empty)"))
     .chunks(tab.count(css("thead th")))
     .map(cells => Text(cells.join(" ").trim()))
+}
+
+// Puts a tank's mark for being on order on, or takes it off.
+pub fn toggle_order(tab: BrowserTab, tank: Int) {
+  go_to(tab, "Tanks")
+  for button in ["Change tank {tank}", "On order", "Close"] { press(tab, button) }
 }

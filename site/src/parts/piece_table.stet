@@ -5,15 +5,19 @@ import ../pieces { Kind, Piece }
 import ../wording
 import ../workday
 import ./drawings { Swatch }
+import ./order_tag { OrderTag }
 
-data Row { piece: Piece, partner: Text }
+data Row { piece: Piece, partner: Text, is_on_order: Bool }
 pub Row is fields.Fields
 
 // The latest piece is on top, where he can check what he has just typed.
 pub view PieceTable(kind: Kind, on.change: Piece) {
-  live rows = workday.yard.stock.pieces(kind)
-    .reversed()
-    .map(piece => Row { piece, partner: wording.partner(workday.yard, kind, piece) })
+  live rows = workday.yard.stock.pieces(kind).reversed().map(piece => Row {
+    piece,
+    partner: wording.partner(workday.yard, kind, piece),
+    is_on_order: kind == :tank and workday.yard.stock.is_on_order(piece),
+  })
+
   live columns = [
     column("piece.number", kind.label, width: 80),
     column("piece.color", "Color", width: 108),
@@ -34,7 +38,10 @@ pub view PieceTable(kind: Kind, on.change: Piece) {
     view cell(row, field) {
       match field {
         "piece.number" => <strong>"{row.piece.number}"</strong>
-        "piece.color" => <span><Swatch color={row.piece.color}/>" {row.piece.color.label}"</span>
+        "piece.color" => {
+          <span><Swatch color={row.piece.color}/>" {row.piece.color.label}"</span>
+          if row.is_on_order { <div class="marked"><OrderTag/></div> }
+        }
         "piece.size" => "{row.piece.size}"
         "partner" => "{row.partner}"
         else => <button

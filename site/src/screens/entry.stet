@@ -1,4 +1,5 @@
 // The screen for entering tanks, and the one for lids.
+import icons { Icon }
 import widgets/dialog
 import ../parts/pad { Draft }
 import ../parts/piece_form { PieceForm }
@@ -34,10 +35,15 @@ view Correction(kind: Kind, piece: Piece, on.close) {
   }
 
   // A sleeve that brushes the page mustn't close this, so it's the kind that needs an answer.
-  <dialog.AlertDialog aria-label="{kind.label} {piece.number}" on.close={on.close()}>
+  <dialog.AlertDialog
+    class="correction-{kind.name}"
+    aria-label="{kind.label} {piece.number}"
+    on.close={on.close()}
+  >
     is_fitted = workday.yard.stock.is_fitted(kind, piece)
     <div class="heading">
       <h2>"{kind.label} {piece.number}"</h2>
+      if kind == :tank { <OrderButton tank={piece}/> }
       <button
         disabled={is_fitted or workday.yard.stock.is_aside(kind, piece)}
         on.click={close_with(:set_aside(kind, piece))}
@@ -64,4 +70,17 @@ view Correction(kind: Kind, piece: Piece, on.close) {
       />
     }
   </dialog.AlertDialog>
+}
+
+// This leaves the dialog open, so that it doesn't lose a half-typed correction.
+view OrderButton(tank: Piece) {
+  is_on_order = workday.yard.stock.is_on_order(tank)
+
+  <button
+    class.primary={is_on_order}
+    aria-pressed={is_on_order}
+    on.click={workday.apply_or_say_why(:set_on_order(tank, not is_on_order))}
+  >
+    <Icon name={if is_on_order { icons.square_check } else { icons.square }}/>"On order"
+  </button>
 }

@@ -1,0 +1,104 @@
+// Tanks on order, from the pencil to the screens that show them.
+import test_tabs { BrowserTab, css }
+import ./steps {
+  enter, go_to, instruction, key_in, news, open_sample, open_yard, press, rows, toggle_order,
+}
+
+with test_tabs
+
+// Any of the three tanks could have the one lid, which fits tank 1 best.
+fn open_short_yard() -> BrowserTab { open_yard([450.0, 450.5, 451.0], [449.0]) }
+
+fn listed(tab: BrowserTab, screen: Str) -> List<Text> {
+  go_to(tab, screen)
+  rows(tab)
+}
+
+fn cards(tab: BrowserTab) -> List<Text> {
+  go_to(tab, "Left over")
+  tab.texts(css(".tanks h2, .tanks .order-tag"))
+}
+
+test "a tank on order takes a stock tank's lid, until one Undo, even after a reload" {
+  tab = open_sample()
+  toggle_order(tab, 15)
+  expect news(tab) == "Marked tank 15 as on order. Tank 3 is now left over."
+  expect listed(tab, "Pairs").has("15 23 2.8 To try Try now")
+  expect cards(tab) == ["Tank 3", "Tank 6", "Tank 11"]
+  tab.reload()
+  expect listed(tab, "Tanks")[3..6]
+    == ["15 Beige On order 602.9 Lid 23", "9 Beige 599.5 Lid 32", "3 Beige 601.2 None"]
+  press(tab, "Undo")
+  expect rows(tab)[3..6] == ["15 Beige 602.9 None", "9 Beige 599.5 Lid 32", "3 Beige 601.2 Lid 23"]
+}
+
+test "the mark stays through a correction, and goes when the tank is removed" {
+  tab = open_short_yard()
+  toggle_order(tab, 3)
+  press(tab, "Change tank 3")
+  enter(tab, "30", "451.5")
+  expect rows(tab)[0] == "30 Black On order 451.5 Lid 11"
+  expect listed(tab, "Pairs") == ["30 11 2.5 To try Try now"]
+
+  go_to(tab, "Tanks")
+  for button in ["Change tank 30", "Remove"] { press(tab, button) }
+  enter(tab, "30", "451.5")
+  expect rows(tab)[0] == "30 Black 451.5 None"
+  go_to(tab, "Match")
+  expect instruction(tab) == "Put black lid 11 on black tank 1"
+}
+
+test "the mark stays when a pair is fitted and taken apart, and goes when it's shipped" {
+  tab = open_short_yard()
+  toggle_order(tab, 3)
+  for button in ["Match 1 to try", "Fits", "Pairs 1 fitted", "Take apart tank 3"] {
+    press(tab, button)
+  }
+
+  expect listed(tab, "Tanks")[0] == "3 Black On order 451.0 Lid 11"
+
+  for button in ["Match 1 to try", "Fits", "Ship fitted pairs", "Ship", "Tanks 2"] {
+    press(tab, button)
+  }
+
+  enter(tab, "3", "451")
+  go_to(tab, "Lids")
+  enter(tab, "12", "449")
+  expect listed(tab, "Tanks")
+    == ["3 Black 451.0 None", "2 Black 450.5 None", "1 Black 450.0 Lid 12"]
+  go_to(tab, "Match")
+  expect instruction(tab) == "Put black lid 12 on black tank 1"
+}
+
+test "a tank that's fitted or aside can be marked, and stays as it is" {
+  tab = open_short_yard()
+  for button in ["Set tank aside", "Fits"] { press(tab, button) }
+  for tank in 1..=3 { toggle_order(tab, tank) }
+  expect rows(tab) == [
+    "3 Black On order 451.0 None",
+    "2 Black On order 450.5 Lid 11 ✓",
+    "1 Black On order 450.0 Aside",
+  ]
+}
+
+test "the pencil shows the mark, and changing it keeps a half-typed correction" {
+  tab = open_short_yard()
+  go_to(tab, "Tanks")
+  press(tab, "Change tank 3")
+  key_in(tab, "30")
+  for is_pressed in ["true", "false", "true"] {
+    press(tab, "On order")
+    expect tab.attribute("On order", "aria-pressed") == is_pressed
+  }
+
+  key_in(tab, "")
+  expect rows(tab)[0] == "30 Black On order 451.0 Lid 11"
+}
+
+test "a lid can't be marked, and doesn't show the mark of a tank with its number" {
+  tab = open_yard([450.0], [], on_order: [1])
+  go_to(tab, "Lids")
+  enter(tab, "1", "449")
+  press(tab, "Change lid 1")
+  expect not tab.screen().contains("On order") and rows(tab) == ["1 Black 449.0 Tank 1"]
+}
