@@ -15,7 +15,14 @@ fn Spot.is_near(self, other: Spot) -> Bool {
 var just_pressed: Spot? = none
 
 pub view Steadied(children: view()) {
-  <div on.mount={element.on_click(click => hear(click), capture: true)}>children()</div>
+  <div
+    on.mount={
+      element.on_click(click => hear(click), capture: true)
+      element.on_mousedown(press => keep_focus(press), capture: true)
+    }
+  >
+    children()
+  </div>
 }
 
 // For a key that he may well press twice in a hurry, as in 44.
@@ -31,6 +38,12 @@ fn hear(click: browser.PointerEvent) {
   } else {
     remember(spot)
   }
+}
+
+// A field takes the focus as the glove comes down, which is before any click.
+fn keep_focus(press: browser.MouseEvent) {
+  spot = Spot { x: press.client_x, y: press.client_y }
+  if @just_pressed is some(earlier) and spot.is_near(earlier) { press.prevent_default() }
 }
 
 action remember(spot: Spot) {

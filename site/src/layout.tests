@@ -95,6 +95,7 @@ test "on every screen, a glove that lands twice does just what one landing does"
     Try the sample yard, Skip, Fits, Doesn't Fit, Fits, Fits, Undo
     Pairs 2 fitted, Tank, Take apart tank 2, Ship fitted pairs, Not yet, Ship fitted pairs, Ship
     Lids 15, Green, Next, Change lid 36, Close, Change lid 36, Next, Save, Change lid 36, Remove
+    Tanks 15, Change tank 16, On order, Close
     Clearance 0.5–3.0 mm, Next, Save, New yard, Open the sample yard
     Set lid aside, Set tank aside, Set lid aside, Check 3 aside, Skip, Same size, Save
     Scrap, Keep it, Scrap, Scrap it, Same size, Go to Match, New yard, Start an empty yard
