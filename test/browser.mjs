@@ -74,10 +74,15 @@ class Page {
   press(label) {
     return this.until(`the button "${label}"`, (label) => {
       const button = [...document.querySelectorAll("button, [role=tab] .title")]
-        .find((element) => element.textContent.trim() === label);
+        .find((element) => [element.textContent.trim(), element.ariaLabel].includes(label));
       button?.click();
       return Boolean(button);
     }, label);
+  }
+
+  async markOnOrder(tank) {
+    for (const label of ["Tanks", `Change tank ${tank}`, "On order", "Close"]) await this.press(label);
+    await this.sees(`Marked tank ${tank} as on order.`);
   }
 
   // Enters pieces by keyboard, each as [number, size].

@@ -43,7 +43,7 @@ async function measure(png) {
     footer: boxOf(document.querySelector("footer")),
     answers: all(".answers button, .choices button").map(boxOf),
     drawings: all(".instruction svg").map((element) => ({ text: "a drawing", box: boxOf(element) })),
-    texts: all(".words, .chalk, .measured").map((element) => {
+    texts: all(".words, .chalk, .measured, .order-tag").map((element) => {
       const range = new Range();
       range.selectNodeContents(element);
       const [across, down] = [boxOf(range), boxOf(element)];
@@ -76,7 +76,7 @@ function* faults({ frame, ground, footer, answers, drawings, texts }, screen, bu
 
   for (const { kind, text, lines, size, ink, ground } of texts) {
     if (lines !== 1) yield `"${text}" is on ${lines} lines`;
-    if (kind !== "measured" && size < screen[kind]) yield `"${text}" is only ${size}px`;
+    if (kind in screen && size < screen[kind]) yield `"${text}" is only ${size}px`;
     if (ink > (kind === "measured" ? 0.1 : 0.03)) yield `"${text}" isn't dark`;
     if (ground < 0.8) yield `"${text}" isn't on a pale ground`;
   }
@@ -116,6 +116,13 @@ await withPage(async (page) => {
     await page.press("Match");
     const toMatch = ["Put green lid", `${lid}`, "1888.0 mm", "on green tank", `${tank}`, "1888.8 mm"];
     found.push(...await inspect(page, toMatch, { count: 2, width: 160, height: 88 }));
+
+    // The words for an order go under the tank's number, so they're tried with the tallest and the widest.
+    if (tank === 8 && lid === 8 || tank === 8888 && lid === 8000) {
+      await page.markOnOrder(tank);
+      await page.press("Match");
+      found.push(...await inspect(page, [...toMatch, "On order"], { count: 2, width: 160, height: 88 }));
+    }
 
     await page.press("Set tank aside");
     await page.press("Go to Check");

@@ -1,6 +1,6 @@
 // These run in Chromium, since they need real layout.
 import test_tabs { BrowserTab, css, open_tab, wait }
-import ./steps { enter, go_to, open_sample, press }
+import ./steps { enter, go_to, open_sample, open_yard, press }
 
 with test_tabs
 
@@ -61,6 +61,24 @@ test "the instruction and its answers have all the room that they had before pie
     expect tab.bounding_box(css(".instruction")).height >= instruction
     for button in ["Fits", "Doesn't Fit"] { expect tab.bounding_box(button).height >= answer }
   }
+}
+
+test "an order takes nothing from the size of the instruction's numbers, or of its answers" {
+  usual = open_yard([450.0], [449.0])
+  screens = [(1024, 768), (768, 1024), (1024, 600), (600, 960), (390, 800)]
+  sizes = screens.map(((width, height)) => large_parts(usual, width, height))
+  usual.close()
+
+  marked = open_yard([450.0], [449.0], on_order: [1])
+  expect marked.is_visible("On order")
+  expect screens.map(((width, height)) => large_parts(marked, width, height)) == sizes
+}
+
+fn large_parts(tab: BrowserTab, width: Int, height: Int) -> List<(F64, F64)> {
+  tab.resize(width, height)
+  [css(".chalk", text: "1"), css(".chalk", text: "11"), css("button.fits"), css("button.misfits")]
+    .map(target => tab.bounding_box(target))
+    .map(box => (box.width, box.height))
 }
 
 test "pressing things at random doesn't break the page" {

@@ -1,8 +1,6 @@
 // Tanks on order, from the pencil to the screens that show them.
 import test_tabs { BrowserTab, css }
-import ./steps {
-  enter, go_to, instruction, key_in, news, open_sample, open_yard, press, rows, toggle_order,
-}
+import ./steps { enter, go_to, key_in, news, open_sample, open_yard, press, rows, toggle_order }
 
 with test_tabs
 
@@ -12,6 +10,12 @@ fn open_short_yard() -> BrowserTab { open_yard([450.0, 450.5, 451.0], [449.0]) }
 fn listed(tab: BrowserTab, screen: Str) -> List<Text> {
   go_to(tab, screen)
   rows(tab)
+}
+
+// The instruction, with any words about an order.
+fn told(tab: BrowserTab) -> Text {
+  go_to(tab, "Match")
+  tab.texts(css(".instruction :is(.words, .chalk, .order-tag)")).join(" ")
 }
 
 fn cards(tab: BrowserTab) -> List<Text> {
@@ -32,6 +36,25 @@ test "a tank on order takes a stock tank's lid, until one Undo, even after a rel
   expect rows(tab)[3..6] == ["15 Beige 602.9 None", "9 Beige 599.5 Lid 32", "3 Beige 601.2 Lid 23"]
 }
 
+test "the evenest fit chooses among tanks on order, and the instruction says when one is" {
+  tab = open_short_yard()
+  toggle_order(tab, 3)
+  expect told(tab) == "Put black lid 11 on black tank 3 On order"
+  toggle_order(tab, 2)
+  expect told(tab) == "Put black lid 11 on black tank 2 On order"
+  for tank in [3, 2] { toggle_order(tab, tank) }
+  expect told(tab) == "Put black lid 11 on black tank 1"
+  expect news(tab) == "Took the mark off tank 2. Tank 2 is now left over."
+}
+
+test "a tank on order waits its turn among the instructions" {
+  tab = open_yard([450.0, 460.0], [449.0, 459.0])
+  toggle_order(tab, 2)
+  expect told(tab) == "Put black lid 11 on black tank 1"
+  press(tab, "Fits")
+  expect told(tab) == "Put black lid 12 on black tank 2 On order"
+}
+
 test "the mark stays through a correction, and goes when the tank is removed" {
   tab = open_short_yard()
   toggle_order(tab, 3)
@@ -44,8 +67,7 @@ test "the mark stays through a correction, and goes when the tank is removed" {
   for button in ["Change tank 30", "Remove"] { press(tab, button) }
   enter(tab, "30", "451.5")
   expect rows(tab)[0] == "30 Black 451.5 None"
-  go_to(tab, "Match")
-  expect instruction(tab) == "Put black lid 11 on black tank 1"
+  expect told(tab) == "Put black lid 11 on black tank 1"
 }
 
 test "the mark stays when a pair is fitted and taken apart, and goes when it's shipped" {
@@ -66,8 +88,7 @@ test "the mark stays when a pair is fitted and taken apart, and goes when it's s
   enter(tab, "12", "449")
   expect listed(tab, "Tanks")
     == ["3 Black 451.0 None", "2 Black 450.5 None", "1 Black 450.0 Lid 12"]
-  go_to(tab, "Match")
-  expect instruction(tab) == "Put black lid 12 on black tank 1"
+  expect told(tab) == "Put black lid 12 on black tank 1"
 }
 
 test "a tank that's fitted or aside can be marked, and stays as it is" {

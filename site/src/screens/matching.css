@@ -21,7 +21,8 @@
 .piece { display: flex; align-items: center; justify-content: center; gap: 1.5cqw }
 .picture { flex: none; width: calc(var(--chalk) * 0.56) }
 .chalk { font-size: var(--chalk); font-weight: 900; line-height: 1 }
-.measured { color: var(--soft-ink); font-size: 1.5rem; font-weight: 700; line-height: 1.1 }
+.details { display: flex; align-items: center; justify-content: center; gap: 0.75rem; font-size: 1.5rem }
+.measured { color: var(--soft-ink); font-weight: 700; line-height: 1.1 }
 .arrow { display: flex; font-size: 5cqmax }
 
 .answers { display: grid; grid-template-columns: 1fr 1fr; gap: clamp(1rem, 3vw, 2rem) }
@@ -72,6 +73,6 @@
   .digits-3, .digits-4 { --chalk: min(28cqw, 32cqh) }
   .half { flex: none }
   .words { font-size: min(11cqw, 8cqh) }
-  .measured { font-size: min(1.5rem, 5cqh) }
+  .details { font-size: min(1.5rem, 5cqh) }
   .arrow { display: none }
 }

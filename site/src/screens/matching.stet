@@ -2,6 +2,7 @@
 import icons { Icon }
 import ../parts/drawings { LidDrawing, TankDrawing }
 import ../parts/gauge { Gauge }
+import ../parts/order_tag { OrderTag }
 import ../pieces { Kind, Pair, Piece }
 import ../workday
 import ./idle { Idle }
@@ -105,20 +106,27 @@ view Instruction(pair: Pair, verdict: Verdict?) {
       <LidDrawing color={pair.lid.color}/>
     </Half>
     <span class="arrow"><Icon name={icons.arrow_right}/></span>
-    <Half words="on {pair.tank.color.name} tank" piece={pair.tank}>
+    <Half
+      words="on {pair.tank.color.name} tank"
+      piece={pair.tank}
+      is_on_order={workday.yard.stock.is_on_order(pair.tank)}
+    >
       <TankDrawing color={pair.tank.color} has_lid={verdict == :fits}/>
     </Half>
     if verdict is some(given) { <p class="stamp {given.name}">"{given.label}!"</p> }
   </div>
 }
 
-view Half(words: Str, piece: Piece, children: view()) {
+view Half(words: Str, piece: Piece, is_on_order: Bool = false, children: view()) {
   <div class="half">
     <p class="words">{words}</p>
     <div class="piece">
       <div class="picture">children()</div>
       <p class="chalk">"{piece.number}"</p>
     </div>
-    <p class="measured">"{piece.size} mm"</p>
+    <div class="details">
+      <p class="measured">"{piece.size} mm"</p>
+      if is_on_order { <OrderTag/> }
+    </div>
   </div>
 }
