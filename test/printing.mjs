@@ -1,5 +1,6 @@
 #!/usr/bin/env node
-// Print puts every leftover on paper with its rescue size, however many sheets that takes.
+// Print puts every leftover on paper with its rescue size, however many sheets that takes, and says
+// which are on order.
 import assert from "node:assert/strict";
 import { withPage } from "./browser.mjs";
 
@@ -57,4 +58,14 @@ await withPage(async (page) => {
     isCutOff: false,
     maySplitACard: false,
   });
+
+  await page.send("Emulation.setEmulatedMedia", { media: "screen" });
+  await page.press("New yard");
+  await page.press("Open the sample yard");
+  await page.markOnOrder(11);
+  await page.press("Left over");
+  await page.sees("3 tanks need a lid");
+  await page.send("Emulation.setEmulatedMedia", { media: "print" });
+  const { text } = await page.run(sheet);
+  assert.deepEqual(text.match(/Tank \d+|on order/gi), ["Tank 11", "On order", "Tank 6", "Tank 15"]);
 });

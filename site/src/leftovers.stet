@@ -21,6 +21,22 @@ pub fn leftovers(yard: Yard, kind: Kind) -> List<Piece> {
     .sorted_by(piece => piece.number)
 }
 
+// The leftover tanks that are on order and then the rest, by number.
+pub fn most_wanted_first(yard: Yard) -> List<Piece> {
+  claim is_permutation(result, leftovers(yard, :tank))
+  claim every j in 0..result.size {
+    every i in 0..j {
+      if yard.stock.is_on_order(result[i]) == yard.stock.is_on_order(result[j]) {
+        result[i].number <= result[j].number
+      } else {
+        yard.stock.is_on_order(result[i])
+      }
+    }
+  }
+
+  leftovers(yard, :tank).sorted_by(tank => (not yard.stock.is_on_order(tank), tank.number))
+}
+
 // The sizes of lid that would fit this tank. There are none if the opening is within the gap.
 pub fn rescue(tank: Piece, clearance: Clearance) -> Rescue? {
   // A lid of the tank's color fits just if its size is in the range.

@@ -36,6 +36,19 @@ test "a tank on order takes a stock tank's lid, until one Undo, even after a rel
   expect rows(tab)[3..6] == ["15 Beige 602.9 None", "9 Beige 599.5 Lid 32", "3 Beige 601.2 Lid 23"]
 }
 
+test "a tank on order that no lid suits changes no pairing, and its card comes first" {
+  tab = open_sample()
+  pairs = listed(tab, "Pairs")
+  toggle_order(tab, 11)
+  expect listed(tab, "Pairs") == pairs
+  expect cards(tab) == ["Tank 11", "On order", "Tank 6", "Tank 15"]
+}
+
+test "the cards of tanks on order go by number, whichever was marked first" {
+  tab = open_yard([450.0, 460.0, 470.0, 480.0], [], on_order: [4, 2])
+  expect cards(tab) == ["Tank 2", "On order", "Tank 4", "On order", "Tank 1", "Tank 3"]
+}
+
 test "the evenest fit chooses among tanks on order, and the instruction says when one is" {
   tab = open_short_yard()
   toggle_order(tab, 3)

@@ -1,13 +1,14 @@
 // Each leftover tank with the lid that would rescue it, then the spare lids, and then what's aside.
 import icons { Icon }
-import ../leftovers { leftovers, rescue, uncontested }
+import ../leftovers { leftovers, most_wanted_first, rescue, uncontested }
 import ../parts/drawings { Swatch, TankDrawing }
+import ../parts/order_tag { OrderTag }
 import ../pieces { Kind, Piece }
 import ../wording
 import ../workday
 
 pub view LeftOver() {
-  live tanks = leftovers(workday.yard, :tank)
+  live tanks = most_wanted_first(workday.yard)
   live lids = leftovers(workday.yard, :lid)
 
   <section class="left-over">
@@ -59,7 +60,11 @@ view Tank(tank: Piece) {
   <li>
     <div class="which">
       <div class="picture"><TankDrawing color={tank.color}/></div>
-      <div><h2>"Tank {tank.number}"</h2><p class="soft">"Opening {tank.size} mm"</p></div>
+      <div>
+        <h2>"Tank {tank.number}"</h2>
+        <p class="soft">"Opening {tank.size} mm"</p>
+        if workday.yard.stock.is_on_order(tank) { <OrderTag/> }
+      </div>
     </div>
     <div class="rescue">
       if rescue(tank, workday.yard.stock.clearance) is some(range) {

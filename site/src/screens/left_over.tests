@@ -75,11 +75,11 @@ test "a tank says which of its sizes another leftover tank might get" {
 test "a stock tank says which of its sizes a tank on order might get" {
   tab = open_yard([452.0, 450.0, 448.0, 600.0, 601.0], [], on_order: [1, 4])
   go_to(tab, "Left over")
-  expect tab.texts(css(".rescue")).sorted() == [
-    "Needs a black lid of 445.0–447.5 mm",
-    "Needs a black lid of 447.0–449.5 mm Under 447.6 or over 448.9 mm, it may go to another tank.",
+  expect tab.texts(css(".rescue")) == [
     "Needs a black lid of 449.0–451.5 mm",
     "Needs a black lid of 597.0–599.5 mm",
+    "Needs a black lid of 447.0–449.5 mm Under 447.6 or over 448.9 mm, it may go to another tank.",
+    "Needs a black lid of 445.0–447.5 mm",
     "Needs a black lid of 598.0–600.5 mm Under 599.6 mm, it may go to another tank.",
   ]
 
