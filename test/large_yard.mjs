@@ -2,7 +2,8 @@
 // However large the yard, the steps for Undo don't crowd his answers out of the browser's storage.
 import { withPage } from "./browser.mjs";
 
-// This runs in the page. It saves a yard that would take too long to key in, with 45 steps to undo.
+// This runs in the page. It saves a yard that would take too long to key in, with every tank on order
+// and 45 steps to undo.
 function saveYard(count) {
   const colors = ["black", "green", "blue", "beige"];
   const pieces = (smallest) =>
@@ -13,7 +14,8 @@ function saveYard(count) {
 
   const key = Object.keys(localStorage).find((key) => key.endsWith("/yard"));
   const [step] = JSON.parse(localStorage[key]).steps;
-  localStorage[key] = JSON.stringify({ yard, steps: Array(45).fill({ ...step, before: yard }) });
+  const marked = { ...yard, stock: { ...stock, on_order: tanks.map((tank) => tank.n) } };
+  localStorage[key] = JSON.stringify({ yard: marked, steps: Array(45).fill({ ...step, before: yard }) });
 }
 
 await withPage(async (page) => {
@@ -42,4 +44,8 @@ await withPage(async (page) => {
   await page.press("Same size");
   await page.press("Go to Match");
   await page.sees("2 of 800 fitted");
+
+  for (const label of ["Tanks", "Change tank 800", "On order", "Close"]) await page.press(label);
+  await page.open();
+  await page.sees("Took the mark off tank 800.");
 });
