@@ -50,14 +50,39 @@ pub fn best_plan(stock: Stock, previous: [Pair]) -> List<Pair> {
     search.choose(allowed, previous, on_order: stock.on_order).sorted_by(pair => pair.tank.number)
   if not is_plan(stock, plan) { panic("the search broke a rule") }
   if not is_shown_largest(allowed, plan) { panic("the search missed a pair") }
-  if not is_shown_largest(for_orders(stock, allowed), for_orders(stock, plan)) {
-    panic("the search missed a tank on order")
-  }
-
+  if not is_shown_to_serve_most(stock, allowed, plan) { panic("the search missed a tank on order") }
   plan
 }
 
+// A plan serves the most orders if its part for tanks on order is as large as that part could be.
+fn is_shown_to_serve_most(stock: Stock, allowed: [Pair], plan: [Pair]) -> Bool {
+  claim every other: List<Pair> {
+    if result and share_nothing(other) and every pair in other { allowed.has(pair) } {
+      promises.orders_served(stock, other) <= promises.orders_served(stock, plan)
+    }
+  }
+
+  (wanted, served) = (for_orders(stock, allowed), for_orders(stock, plan))
+  if not is_shown_largest(wanted, served) { return false }
+
+  prove every other: List<Pair> {
+    if share_nothing(other) and every pair in other { allowed.has(pair) } {
+      promises.orders_served(stock, other) <= served.size
+    }
+  } by {
+    its_part = for_orders(stock, other)
+    prove share_nothing(its_part)
+    prove every pair in its_part { wanted.has(pair) }
+    prove its_part.size <= served.size
+  }
+
+  true
+}
+
 fn for_orders(stock: Stock, pairs: [Pair]) -> List<Pair> {
+  claim result.size == promises.orders_served(stock, pairs)
+  claim if share_nothing(pairs) { share_nothing(result) }
+
   pairs.filter(pair => stock.is_on_order(pair.tank))
 }
 

@@ -21,8 +21,7 @@ test "the check turns down a plan that has the most pairs, but leaves over a tan
   var stock = stock_of([450.0, 451.0], [449.0])
   evenest = best_plan(stock, [])
   stock.set_on_order(black(2, 451.0), true)
-  wanted = for_orders(stock, candidates(stock))
   expect is_shown_largest(candidates(stock), evenest)
-  expect not is_shown_largest(wanted, for_orders(stock, evenest))
+  expect not is_shown_to_serve_most(stock, candidates(stock), evenest)
   expect numbers(best_plan(stock, evenest)) == [(2, 1)]
 }

@@ -76,6 +76,19 @@ pub proof fn does_no_harm(yard: Yard) {
   }
 }
 
+// A customer's tank is never left over while a lid that would do for it goes to a stock tank.
+pub proof fn no_customer_waits_for_stock(yard: Yard, tank: Piece, taken: Pair) {
+  require promises.serves_most_orders(yard)
+  require yard.stock.on_order.has(tank.number)
+    and every pair in yard.suggested { pair.tank != tank }
+  require yard.suggested.has(taken) and yard.stock.allows(Pair { ..taken, tank })
+  claim yard.stock.on_order.has(taken.tank.number)
+
+  // Otherwise, handing it that lid would serve one more order.
+  swapped = yard.suggested.map(pair => if pair == taken { Pair { ..taken, tank } } else { pair })
+  prove is_plan(yard.stock, swapped)
+}
+
 pub fn Yard.new() -> Yard { Yard { stock: Stock() } }
 
 pub fn Yard.matched(take stock: Stock) -> Yard { Yard { suggested: best_plan(stock, []), stock } }
