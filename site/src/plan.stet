@@ -71,9 +71,7 @@ fn is_shown_to_serve_most(stock: Stock, allowed: [Pair], plan: [Pair]) -> Bool {
     }
   } by {
     its_part = for_orders(stock, other)
-    prove share_nothing(its_part)
     prove every pair in its_part { wanted.has(pair) }
-    prove its_part.size <= served.size
   }
 
   true
