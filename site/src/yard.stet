@@ -142,6 +142,9 @@ pub fn Yard.apply(edit self, change: Change) {
     :load_sample => (stock, place) = (sample_stock, 0)
   }
 
+  // Every refusal has been made by now.
+  prove promises.is_acceptable(self, change)
+
   // Check starts from the top whenever it gets another piece.
   check_place = if stock.suspects().size > @stock.suspects().size { none } else { @check_place }
   self = Yard { suggested: best_plan(stock, @suggested), stock, place, check_place }

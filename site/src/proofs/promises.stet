@@ -32,6 +32,9 @@ proof fn one_follows(yard: Yard, change: Change, after: Stock, kind: Kind, piece
   match change {
     :reject(pair) => { prove has == had + Int(pair.piece(kind) == piece) }
     :confirm(pair) => {
+      loses_its_own(before.misses, mark, :tank, pair.tank)
+      loses_its_own(without_its_own(before.misses, :tank, pair.tank), mark, :lid, pair.lid)
+      prove (mark == pair.mark(kind)) == (pair.piece(kind) == piece)
       prove has == if pair.piece(kind) == piece { 0 } else { had }
     }
     :correct(its_kind, was, now) if now.size == was.size => {
@@ -67,6 +70,11 @@ proof fn one_follows(yard: Yard, change: Change, after: Stock, kind: Kind, piece
     }
     else => {}
   }
+}
+
+proof fn loses_its_own(misses: [Miss], mark: Mark, kind: Kind, piece: Piece) {
+  claim without_its_own(misses, kind, piece).count(miss => miss.piece == mark)
+    == if mark == piece.mark(kind) { 0 } else { misses.count(miss => miss.piece == mark) }
 }
 
 proof fn loses_misses(misses: [Miss], mark: Mark, kind: Kind, at_fault: Piece) {
