@@ -1,5 +1,6 @@
-import test_tabs { BrowserTab, wait }
-import ./steps { go_to, instruction, news, open_sample, press }
+import random
+import test_tabs { BrowserTab, css, wait }
+import ./steps { go_to, instruction, news, open_sample, open_yard, press }
 
 with test_tabs
 
@@ -43,4 +44,68 @@ test "a glove that rests on Set tank aside or on Same size moves one tank" {
   go_to(tab, "Check")
   tap_and_rest(tab, "Same size", 150ms, 250ms)
   expect instruction(tab) == "Measure black tank 2"
+}
+
+// After the presses in `before`, a tap on `first` guards `second` for this many milliseconds.
+data Guard {
+  before: List<Str> = [],
+  first: Str,
+  second: Str,
+  time: Int = 300,
+  is_same_spot: Bool = false,
+}
+
+const three_aside: List<Str> = ["Set tank aside", "Set tank aside", "Set tank aside", "Go to Check"]
+
+const guards = [
+  Guard { first: "Fits", second: "Fits", time: 700 },
+  Guard { first: "Doesn't Fit", second: "Fits", time: 700 },
+  Guard { first: "Fits", second: "Set lid aside", time: 700 },
+  Guard { first: "Fits", second: "Skip", time: 700 },
+  Guard { before: ["Fits", "Fits"], first: "Fits", second: "Ship fitted pairs", time: 700 },
+  Guard { before: ["Tanks 3"], first: "Match 3 to try", second: "Doesn't Fit" },
+  Guard { first: "Undo", second: "Undo" },
+  Guard { first: "Set lid aside", second: "Set tank aside" },
+  Guard { first: "Set tank aside", second: "Set lid aside" },
+  Guard { before: three_aside, first: "Same size", second: "Same size" },
+  Guard { before: three_aside + ["9"], first: "Save", second: "Same size" },
+  Guard { before: three_aside + ["9"], first: "Save", second: "Save" },
+  Guard { before: ["Tanks 3"], first: "Next", second: "Add tank" },
+  Guard { first: "Skip", second: "Skip", is_same_spot: true },
+]
+
+test "under each guard, it's when a press lands that decides, and not when it lifts" {
+  set_time_limit(120s)
+  which = each(0..14)
+  guard = guards[which]
+  var rng = random.new(u64(which))
+  tab = open_yard([450.0, 460.0, 470.0], [449.0, 459.0, 469.0])
+  saved = tab.stored(:unsent, "yard")
+
+  tap_first(tab, saved, guard)
+  wait(1s)
+  (after_one, box) = (tab.screen(), tab.bounding_box(guard.second))
+  (x, y) = if guard.is_same_spot {
+    (box.x + 20.0, box.y + 20.0)
+  } else {
+    (box.x + box.width - 12.0, box.y + box.height - 12.0)
+  }
+
+  for lands in [rng.below(guard.time - 10), guard.time - 10, guard.time + 10] {
+    tap_first(tab, saved, guard)
+    wait(Duration.from_ms(lands))
+    tab.finger_down(css(".page"), x, y)
+    wait(Duration.from_ms(guard.time + rng.below(2000)))
+    tab.finger_up()
+    wait(1s)
+    expect (tab.screen() == after_one) == (lands < guard.time)
+  }
+}
+
+fn tap_first(tab: BrowserTab, saved: Str?, guard: Guard) {
+  tab.store(:unsent, "yard", saved)
+  tab.reload()
+  wait(1s)
+  for button in guard.before { press(tab, button) }
+  hold(tab, guard.first, 0ms)
 }
