@@ -1,5 +1,8 @@
 // A glove often lands twice, and by then another button may have come under it. So the second
 // landing is stopped here, before it reaches any of them.
+//
+// A button hears of a press only as it lifts, which may be after its guard time. So a press is
+// judged as it lands, and whatever takes no press for a moment says so with `data-guarded`.
 import browser
 import ./workday { glove_bounce }
 
@@ -13,10 +16,12 @@ fn Spot.is_near(self, other: Spot) -> Bool {
 }
 
 var just_pressed: Spot? = none
+var landed_too_soon = false
 
 pub view Steadied(children: view()) {
   <div
     on.mount={
+      element.on_pointerdown(landing => judge(landing), capture: true)
       element.on_click(click => hear(click), capture: true)
       element.on_mousedown(press => keep_focus(press), capture: true)
     }
@@ -28,22 +33,28 @@ pub view Steadied(children: view()) {
 // For a key that he may well press twice in a hurry, as in 44.
 pub fn allow_repeat() { @just_pressed = none }
 
+fn judge(landing: browser.PointerEvent) {
+  spot = Spot { x: landing.client_x, y: landing.client_y }
+  is_same_spot = @just_pressed is some(earlier) and spot.is_near(earlier)
+  is_guarded = landing.target_element?.closest("[data-guarded=true]") is not none
+  @landed_too_soon = is_same_spot or is_guarded
+}
+
 fn hear(click: browser.PointerEvent) {
   is_from_keyboard = click.detail == 0
   if is_from_keyboard { return }
 
-  spot = Spot { x: click.client_x, y: click.client_y }
-  if @just_pressed is some(earlier) and spot.is_near(earlier) {
+  if @landed_too_soon {
     click.stop_propagation()
+    click.prevent_default()
   } else {
-    remember(spot)
+    remember(Spot { x: click.client_x, y: click.client_y })
   }
 }
 
-// A field takes the focus as the glove comes down, which is before any click.
+// A field takes the focus before any click.
 fn keep_focus(press: browser.MouseEvent) {
-  spot = Spot { x: press.client_x, y: press.client_y }
-  if @just_pressed is some(earlier) and spot.is_near(earlier) { press.prevent_default() }
+  if @landed_too_soon { press.prevent_default() }
 }
 
 action remember(spot: Spot) {

@@ -59,7 +59,11 @@ pub view Check() {
         <h1>{wording.aside_count(workday.suspects.size)}</h1>
         <Instruction suspect={suspect}/>
         <div class="choices">
-          <button class="same" on.click={bring_back(suspect, suspect.piece.size)}>
+          <button
+            class="same"
+            data-guarded={bring_back.running}
+            on.click={bring_back(suspect, suspect.piece.size)}
+          >
             "Same size"
           </button>
           <button class="danger" on.click={ask_to_scrap(suspect)}>"Scrap"</button>
@@ -112,6 +116,7 @@ view NewSize(suspect: Suspect) {
   <SizeForm
     draft={edit @draft}
     label="{suspect.kind.size_label} now, mm"
+    is_guarded={bring_back.running}
     on.finish={save() catch mistake { @draft.point_out(mistake) }}
   />
 }

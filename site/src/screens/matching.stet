@@ -41,11 +41,15 @@ pub view Matching() {
   }
 
   if (@answered?.pair else workday.yard.instruction()) is some(pair) {
-    <section class="matching">
+    <section class="matching" data-guarded={answer.running}>
       <div class="top">
         <Progress/>
         for kind in [Kind.lid, Kind.tank] {
-          <button disabled={answer.running} on.click={set_aside(kind, pair.piece(kind))}>
+          <button
+            disabled={answer.running}
+            data-guarded={set_aside.running}
+            on.click={set_aside(kind, pair.piece(kind))}
+          >
             "Set {kind.name} aside"
           </button>
         }
@@ -74,7 +78,7 @@ view Answers(on.answer: Verdict) {
     @is_ready = true
   }
 
-  <div class="answers">
+  <div class="answers" data-guarded={not @is_ready}>
     for verdict in Verdict.all {
       <button class={verdict.name} on.click={if @is_ready { on.answer(verdict) }}>
         <Icon name={if verdict == :fits { icons.check } else { icons.x }}/>{verdict.label}
