@@ -68,7 +68,11 @@ view Frame() {
       </tabs.Panel>
     </main>
     <footer>
-      <button disabled={not workday.can_undo} data-guarded={workday.undo.running} on.click={workday.undo()}>
+      <button
+        disabled={not workday.can_undo}
+        data-guarded={workday.undo.running}
+        on.click={workday.undo()}
+      >
         <Icon name={icons.undo_2}/>"Undo"
       </button>
       <p class="news" role="status">{workday.news}</p>

@@ -99,6 +99,29 @@ test "he can work on when the tablet's storage is full" {
   expect tab.is_visible("2 of 13 fitted") and tab.screen().contains("saved")
 }
 
+const unsaved = "Your changes aren't saved."
+
+test "every screen says that his answers aren't saved, until a save succeeds" {
+  tab = open_sample()
+  tab.set_storage_full(true)
+  for _ in 0..3 {
+    press(tab, "Fits")
+    expect tab.is_visible(unsaved) and not tab.is_visible("Dismiss")
+  }
+
+  wait(1m)
+  for screen in ["Tanks", "Lids", "Clearance", "Check", "Pairs", "Left over", "Match"] {
+    go_to(tab, screen)
+    expect tab.is_visible(unsaved)
+  }
+
+  tab.set_storage_full(false)
+  press(tab, "Fits")
+  expect not tab.is_visible(unsaved)
+  tab.reload()
+  expect tab.is_visible("4 of 13 fitted")
+}
+
 test "Undo takes back an answer whose stamp is still showing" {
   tab = open_sample()
   tab.click("Doesn't Fit")
