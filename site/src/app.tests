@@ -1,3 +1,4 @@
+import random
 import test_tabs { BrowserTab, css, open_tab, wait }
 import ./steps { enter, go_to, instruction, news, open_sample, open_saved, press, rows }
 
@@ -120,6 +121,37 @@ test "every screen says that his answers aren't saved, until a save succeeds" {
   expect not tab.is_visible(unsaved)
   tab.reload()
   expect tab.is_visible("4 of 13 fitted")
+}
+
+test "whatever he does, the page warns him just while it shows something that a reload would lose" {
+  set_time_limit(120s)
+  ways: List<(Str, List<Str>)> = [
+    ("Match", ["Fits"]),
+    ("Match", ["Doesn't Fit"]),
+    ("Match", ["Set tank aside"]),
+    ("Check", ["Same size"]),
+    ("Check", ["Undo"]),
+    ("Tanks", ["Next", "9", "Add tank"]),
+    ("Tanks", ["Change tank 16", "On order", "Close"]),
+    ("Lids", ["Change lid 36", "Remove"]),
+    ("Clearance", ["Next", "4", "Save"]),
+    ("Pairs", ["Ship fitted pairs", "Ship"]),
+    ("Left over", ["New yard", "Open the sample yard"]),
+  ]
+
+  var rng = random.new(each(1, 2, 3))
+  (tab, twin) = (open_sample(), open_tab("/", browser: "twin"))
+  press(twin, "Try the sample yard")
+  for (screen, buttons) in ways {
+    tab.set_storage_full(rng.below(3) > 0)
+    for either in [tab, twin] {
+      go_to(either, screen)
+      for button in buttons { press(either, button) }
+    }
+
+    // The twin's storage always has room.
+    expect tab.is_visible(unsaved) == (tab.stored(:unsent, "yard") != twin.stored(:unsent, "yard"))
+  }
 }
 
 test "Undo takes back an answer whose stamp is still showing" {
