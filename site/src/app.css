@@ -23,7 +23,8 @@ footer {
   background: var(--shade);
 }
 
-.news { flex: 1; font-weight: 600; line-height: 1.2 }
+.messages { flex: 1 }
+.news { font-weight: 600; line-height: 1.2 }
 
 @media (max-height: 44rem) {
   .screen { padding-block: 0.6rem 0.8rem }
@@ -33,6 +34,7 @@ footer {
   .screen { padding: 0.75rem }
   footer { gap: 0.5rem; padding-inline: 0.75rem }
   footer > :global(button) { flex-direction: column; gap: 0; width: 4rem; padding: 0 0.25rem; font-size: 1rem; line-height: 1.1; white-space: normal }
+  .messages { margin-block: -0.35rem }
   .news { font-size: 1rem }
 }
 

@@ -7,6 +7,7 @@ import ./glove
 import ./leftovers { leftovers }
 import ./logbook { Logbook }
 import ./parts/new_yard { NewYard }
+import ./parts/unsaved_warning { UnsavedWarning }
 import ./screens/check { Check, scrap }
 import ./screens/clearance { ClearanceScreen }
 import ./screens/entry { Entry }
@@ -75,7 +76,7 @@ view Frame() {
       >
         <Icon name={icons.undo_2}/>"Undo"
       </button>
-      <p class="news" role="status">{workday.news}</p>
+      <div class="messages"><UnsavedWarning/><p class="news" role="status">{workday.news}</p></div>
       <NewYard/>
     </footer>
     <dialog.ConfirmDialog/>

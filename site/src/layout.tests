@@ -7,6 +7,7 @@ with test_tabs
 test "on a tablet or a phone, the answers and the pad are in sight, and nothing is too wide" {
   set_time_limit(120s)
   tab = open_sample()
+  tab.set_storage_full(each(false, true))
   for _ in 0..2 { press(tab, "Doesn't Fit") }
   for (width, height) in [(1024, 768), (768, 1024), (1024, 600), (390, 800)] {
     tab.resize(width, height)
@@ -31,7 +32,9 @@ test "on a tablet or a phone, the answers and the pad are in sight, and nothing 
 }
 
 test "on a tablet or a phone, a tank's pencil has all its buttons in sight" {
+  set_time_limit(120s)
   tab = open_sample()
+  tab.set_storage_full(each(false, true))
   go_to(tab, "Tanks")
   enter(tab, "8888", "450")
   press(tab, "Change tank 8888")
@@ -60,6 +63,33 @@ test "the instruction and its answers have all the room that they had before pie
     tab.resize(width, height)
     expect tab.bounding_box(css(".instruction")).height >= instruction
     for button in ["Fits", "Doesn't Fit"] { expect tab.bounding_box(button).height >= answer }
+  }
+}
+
+test "the warning of unsaved changes is in sight, and covers neither the instruction nor a button" {
+  set_time_limit(120s)
+  tab = open_sample()
+  tab.set_storage_full(true)
+  press(tab, "Fits")
+  for (width, height) in [(1024, 768), (768, 1024), (1024, 600), (600, 960), (390, 800)] {
+    tab.resize(width, height)
+    go_to(tab, "Match")
+    expect_in_the_clear(tab, ".unsaved", of: ".instruction, button", height: height)
+    go_to(tab, "Tanks")
+    press(tab, "Change tank 16")
+    expect_in_the_clear(tab, "dialog .unsaved", of: "dialog button", height: height)
+    press(tab, "Close")
+  }
+}
+
+fn expect_in_the_clear(tab: BrowserTab, target: Str, of: Str, height: Int) {
+  box = tab.bounding_box(css(target))
+  expect 0.0 <= box.y and box.y + box.height <= F64(height)
+  for other in tab.bounding_boxes(css(of)) {
+    expect box.x + box.width <= other.x
+      or other.x + other.width <= box.x
+      or box.y + box.height <= other.y
+      or other.y + other.height <= box.y
   }
 }
 

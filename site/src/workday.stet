@@ -21,13 +21,14 @@ pub table Screen | label: Str {
 
 pub var screen = Screen.matching
 
-live saved = storage.slot("yard", Logbook(), area: :unsent, on.outside_change: @undone = none)
+live saved = storage.slot("yard", Logbook(), area: :unsent, shows_notice: false, on.outside_change: @undone = none)
 
 // The change that Undo has just taken back.
 var undone: Change? = none
 
 pub live yard = @saved.value.yard
 pub live suspects = @yard.stock.suspects()
+pub live is_unsaved = @saved.has_failed
 pub live can_undo = not @saved.value.steps.is_empty()
 
 pub live news = if @undone is some(change) {

@@ -4,6 +4,7 @@ import widgets/dialog
 import ../parts/pad { Draft }
 import ../parts/piece_form { PieceForm }
 import ../parts/piece_table { PieceTable }
+import ../parts/unsaved_warning { UnsavedWarning }
 import ../pieces { Color, Kind, Piece }
 import ../workday
 import ../yard { Change }
@@ -55,6 +56,8 @@ view Correction(kind: Kind, piece: Piece, on.close) {
       </button>
       <button on.click={on.close()}>"Close"</button>
     </div>
+    // This dialog may hide the footer, and stays open through some changes.
+    <UnsavedWarning/>
     if is_fitted and workday.yard.pair_of(kind, piece) is some(pair) {
       <p>
         "Lid {pair.lid.number} is fitted to tank {pair.tank.number}. Take them apart to change either one."
