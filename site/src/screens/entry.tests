@@ -170,3 +170,37 @@ test "a piece that's set aside from its list stays aside until the pencil change
   enter(tab, "", "449.1")
   expect rows(tab) == ["12 Black 448.5 None", "21 Black 449.1 Tank 1"]
 }
+
+fn pad_color(tab: BrowserTab) -> Text { tab.texts(css(".colors [aria-pressed=true]")).join(" ") }
+
+fn recolor(tab: BrowserTab, pencil: Str, color: Str) {
+  press(tab, pencil)
+  press(tab, css("dialog .colors button", text: color))
+  enter(tab, "", "")
+}
+
+test "the pad takes the latest piece's color when that's corrected or undone, or the sample opens" {
+  set_time_limit(120s)
+  tab = open_tanks()
+  enter(tab, "", "450")
+  recolor(tab, "Change tank 1", "Green")
+  enter(tab, "", "451")
+  expect news(tab) == "Added green tank 2, 451.0 mm."
+  recolor(tab, "Change tank 1", "Beige")
+  expect pad_color(tab) == "Green"
+  recolor(tab, "Change tank 2", "Gray")
+  expect pad_color(tab) == "Gray"
+  press(tab, "Undo")
+  expect pad_color(tab) == "Green"
+
+  press(tab, "White")
+  enter(tab, "", "452")
+  press(tab, "Undo")
+  expect pad_color(tab) == "White"
+
+  for button in ["New yard", "Open the sample yard"] { press(tab, button) }
+  for screen in ["Tanks", "Lids"] {
+    go_to(tab, screen)
+    expect pad_color(tab) == "Blue"
+  }
+}
