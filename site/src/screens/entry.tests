@@ -1,3 +1,4 @@
+import random
 import test_tabs { BrowserTab, css, open_tab }
 import ../steps { enter, go_to, instruction, key_in, news, open_sample, open_yard, press, rows }
 
@@ -202,5 +203,65 @@ test "the pad takes the latest piece's color when that's corrected or undone, or
   for screen in ["Tanks", "Lids"] {
     go_to(tab, screen)
     expect pad_color(tab) == "Blue"
+  }
+}
+
+test "whatever he does, in this tab or another, each pad is on the color that he'd expect" {
+  set_time_limit(120s)
+  (seed, is_elsewhere) = each((1, false), (2, false), (3, true))
+  var rng = random.new(seed)
+  tab = open_yard([450.0, 451.0], [449.0, 448.0])
+  worker = if is_elsewhere { open_tab("/") } else { tab }
+  var expected = Kind.all.map(_ => Text("Black"))
+
+  // For each change, the pads that it moves.
+  var moved = List<List<Kind>>()
+  for _ in 0..20 {
+    kind = Kind.all[rng.below(2)]
+    color = Color.all[rng.below(6)].label
+    for either in [tab, worker] { go_to(either, "{kind.label}s") }
+    listed = rows(worker).map(row => row.words().list().map(word => Text(word)))
+    row = rng.below(2)
+    pencil = "Change {kind.name} {listed[row][0]}"
+    var pads = List<Kind>()
+    match rng.below(9) {
+      0 | 1 if color != listed[row][1] => {
+        recolor(worker, pencil, color)
+        if row == 0 { pads = [kind] }
+        moved.push(pads)
+      }
+      2 => {
+        press(worker, pencil)
+        enter(worker, "", "{moved.size + 1}")
+        moved.push([])
+      }
+      3 => {
+        enter(worker, "", "450")
+        moved.push([])
+      }
+      4 if listed.size > 2 => {
+        for button in [pencil, "Remove"] { press(worker, button) }
+        moved.push([])
+      }
+      5 if rng.below(2) == 0 => {
+        for button in ["New yard", "Open the sample yard"] { press(worker, button) }
+        pads = Kind.all
+        moved.push(pads)
+      }
+      6 | 7 if not moved.is_empty() => {
+        press(worker, "Undo")
+        pads = moved.remove(moved.size - 1)
+      }
+      else => {
+        press(tab, css(".colors button", text: color))
+        expected[Int(kind)] = color
+      }
+    }
+
+    for either in Kind.all {
+      go_to(tab, "{either.label}s")
+      if pads.has(either) { expected[Int(either)] = rows(tab)[0].words().list()[1] }
+      expect pad_color(tab) == expected[Int(either)]
+    }
   }
 }
