@@ -1,8 +1,9 @@
-// The page's state: the saved logbook, and which screen is showing.
+// The page's state: the saved logbook, the pads' colors, and which screen is showing.
 import storage
 import widgets/toasts
-import ./logbook { Logbook }
-import ./pieces { ChalkNumber }
+import ./logbook { Logbook, Step }
+import ./pad_color { latest_color, resets_pad, steps_since }
+import ./pieces { ChalkNumber, Color, Kind }
 import ./wording
 import ./yard { Change }
 
@@ -21,7 +22,7 @@ pub table Screen | label: Str {
 
 pub var screen = Screen.matching
 
-live saved = storage.slot("yard", Logbook(), area: :unsent, shows_notice: false, on.outside_change: @undone = none)
+live saved = storage.slot("yard", Logbook(), area: :unsent, shows_notice: false, on.outside_change: catch_up())
 
 // The change that Undo has just taken back.
 var undone: Change? = none
@@ -30,6 +31,10 @@ pub live yard = @saved.value.yard
 pub live suspects = @yard.stock.suspects()
 pub live is_unsaved = @saved.has_failed
 pub live can_undo = not @saved.value.steps.is_empty()
+
+// The color of the next tank and of the next lid, and the latest step that they've followed.
+pub var pad_colors = Kind.all.map(kind => latest_color(@yard.stock, kind))
+var followed: Step? = @saved.value.steps.last()
 
 pub live news = if @undone is some(change) {
   "Undone: {wording.change(change)}"
@@ -43,6 +48,22 @@ pub live news = if @undone is some(change) {
 
 pub fn show(next: Screen) { @screen = next }
 
+pub fn pick_color(kind: Kind, color: Color) { @pad_colors[Int(kind)] = color }
+
+// For a step that has just been made or undone.
+fn follow(step: Step) {
+  for kind in Kind.all {
+    if resets_pad(step, kind) { pick_color(kind, latest_color(@yard.stock, kind)) }
+  }
+
+  @followed = @saved.value.steps.last()
+}
+
+fn catch_up() {
+  @undone = none
+  for step in steps_since(@followed, @saved.value.steps) { follow(step) }
+}
+
 pub fn apply(change: Change) {
   seen = @saved.value
   @saved.change(it => {
@@ -51,6 +72,7 @@ pub fn apply(change: Change) {
   })
 
   @undone = none
+  follow(Step { change, before: seen.yard })
 }
 
 // For a change that's refused only if another tab got there first.
@@ -72,6 +94,7 @@ pub action undo() {
     none
   }
 
+  if @undone is not none and seen.steps.last() is some(step) { follow(step) }
   await sleep(glove_bounce)
 }
 

@@ -6,7 +6,7 @@ import ./drawings { Swatch }
 import ./pad { Draft, PadForm }
 
 // Adds a piece, or corrects the one that's given as `was`.
-pub view PieceForm(kind: Kind, edit draft: Draft, edit color: Color, was: Piece? = none, on.saved) {
+pub view PieceForm(kind: Kind, edit draft: Draft, color: Color, was: Piece? = none, on.pick: Color, on.saved) {
   live shown = if was is some(piece) {
     Typed { first: "{piece.number}", second: "{piece.size}" }
   } else {
@@ -22,7 +22,7 @@ pub view PieceForm(kind: Kind, edit draft: Draft, edit color: Color, was: Piece?
 
   fn save() {
     check_number()
-    piece = read_piece(@draft.typed.or_else(@shown), @color)
+    piece = read_piece(@draft.typed.or_else(@shown), color)
     if was != piece {
       workday.apply(
         if was is some(earlier) { :correct(kind, earlier, piece) } else { :add(kind, piece) }
@@ -45,7 +45,7 @@ pub view PieceForm(kind: Kind, edit draft: Draft, edit color: Color, was: Piece?
   >
     <div class="colors" role="group" aria-label="Color">
       for choice in Color.all {
-        <button aria-pressed={choice == @color} on.click={@color = choice}>
+        <button aria-pressed={choice == color} on.click={on.pick(choice)}>
           <Swatch color={choice}/><span>{choice.label}</span>
         </button>
       }

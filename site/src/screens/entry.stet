@@ -5,20 +5,24 @@ import ../parts/pad { Draft }
 import ../parts/piece_form { PieceForm }
 import ../parts/piece_table { PieceTable }
 import ../parts/unsaved_warning { UnsavedWarning }
-import ../pieces { Color, Kind, Piece }
+import ../pieces { Kind, Piece }
 import ../workday
 import ../yard { Change }
 
 // These outlast the screen, so a look at another tab doesn't lose a half-typed piece.
 var drafts = Kind.all.map(_ => Draft {})
-var colors = Kind.all.map(kind => workday.yard.stock.pieces(kind).last()?.color else Color.black)
 
 pub view Entry(kind: Kind) {
   var changing: Piece? = none
 
   <section class="beside-pad">
     // allow(old-index): there's one item for each kind, and they never move.
-    <PieceForm kind={kind} draft={edit @drafts[Int(kind)]} color={edit @colors[Int(kind)]}/>
+    <PieceForm
+      kind={kind}
+      draft={edit @drafts[Int(kind)]}
+      color={workday.pad_colors[Int(kind)]}
+      on.pick={workday.pick_color(kind, value)}
+    />
     <PieceTable kind={kind} on.change={@changing = value}/>
   </section>
   if @changing is some(piece) {
@@ -67,8 +71,9 @@ view Correction(kind: Kind, piece: Piece, on.close) {
       <PieceForm
         kind={kind}
         draft={edit @draft}
-        color={edit @color}
+        color={@color}
         was={piece}
+        on.pick={@color = value}
         on.saved={on.close()}
       />
     }

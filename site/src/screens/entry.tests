@@ -1,5 +1,6 @@
 import random
 import test_tabs { BrowserTab, css, open_tab }
+import ../pieces { Color }
 import ../steps { enter, go_to, instruction, key_in, news, open_sample, open_yard, press, rows }
 
 with test_tabs
@@ -204,6 +205,15 @@ test "the pad takes the latest piece's color when that's corrected or undone, or
     go_to(tab, screen)
     expect pad_color(tab) == "Blue"
   }
+}
+
+test "opening the sample by mistake and undoing that doesn't turn a green batch blue" {
+  tab = open_tanks()
+  press(tab, "Green")
+  enter(tab, "", "450")
+  for button in ["New yard", "Open the sample yard", "Undo"] { press(tab, button) }
+  go_to(tab, "Tanks")
+  expect pad_color(tab) == "Green"
 }
 
 test "whatever he does, in this tab or another, each pad is on the color that he'd expect" {
