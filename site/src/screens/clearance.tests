@@ -1,6 +1,6 @@
 import random
-import test_tabs { css, open_tab }
-import ../steps { enter, go_to, news, open_sample, open_yard, press }
+import test_tabs { BrowserTab, css, open_tab }
+import ../steps { enter, go_to, key_in, news, open_sample, open_yard, press, rows }
 
 with test_tabs
 
@@ -72,4 +72,34 @@ test "a tank that's aside has no part in the forecast" {
   go_to(tab, "Clearance")
   expect tab.texts(css(".count")) == ["0 pairs", "0 pairs", "0 pairs", "1 pair", "1 pair", "1 pair"]
   expect tab.count(css("progress[max='1']")) == 6
+}
+
+// Each field as he reads it, whether it's typed or gray.
+fn fields(tab: BrowserTab) -> List<Text> {
+  ["Tightest gap, mm", "Loosest gap, mm"].map(field => {
+    typed = tab.value(field)
+    if typed.is_empty() { tab.attribute(field, "placeholder") else "" } else { typed }
+  })
+}
+
+test "pressing a limit saves a typed tightest gap with it, or is refused as Save would be" {
+  tab = open_sample()
+  go_to(tab, "Clearance")
+  key_in(tab, "1.0")
+  expect tab.is_visible("Up to 2.0 mm 9 pairs")
+  press(tab, "Up to 4.0 mm 14 pairs")
+  expect news(tab) == "Set the clearance to 1.0–4.0 mm." and fields(tab) == ["1.0", "4.0"]
+  go_to(tab, "Pairs")
+  expect rows(tab).has("6 25 2.1 To try Try now")
+  go_to(tab, "Left over")
+  expect tab.texts(css(".tanks h2")) == ["Tank 9", "Tank 12"]
+
+  go_to(tab, "Clearance")
+  press(tab, "Undo")
+  expect tab.is_visible("0.5–3.0 mm") and fields(tab) == ["0.5", "3.0"]
+  saved = tab.stored(:unsent, "yard")
+  key_in(tab, "2.5")
+  press(tab, css(".limit", text: "Up to 2.0 mm"))
+  expect tab.is_visible("The loosest can't be under the tightest.")
+  expect tab.stored(:unsent, "yard") == saved and fields(tab) == ["2.5", "3.0"]
 }
