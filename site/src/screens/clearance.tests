@@ -103,3 +103,37 @@ test "pressing a limit saves a typed tightest gap with it, or is refused as Save
   expect tab.is_visible("The loosest can't be under the tightest.")
   expect tab.stored(:unsent, "yard") == saved and fields(tab) == ["2.5", "3.0"]
 }
+
+test "whatever he has keyed, a limit does what keying it and Save would, and counts those pairs" {
+  set_time_limit(120s)
+  (tab, twin) = (open_sample(), open_tab("/", browser: "twin"))
+  press(twin, "Try the sample yard")
+  for either in [tab, twin] { go_to(either, "Clearance") }
+  var rng = random.new(each(1, 2))
+  for _ in 0..15 {
+    tightest = ["", "0", "1.", "1.5", "2.5", "4", "0.25", "100"][rng.below(8)]
+    for either in [tab, twin] { either.type("Tightest gap, mm", tightest) }
+    tab.type("Loosest gap, mm", ["", "3.3", "x"][rng.below(3)])
+
+    limits = tab.texts(css(".limit"))
+    at = rng.below(limits.size)
+    (limit, loosest) = (limits[at], limits[at].words().list()[2])
+    label = tab.texts(css(".choices button"))[at]
+    press(tab, css(".limit", text: limit))
+    twin.type("Loosest gap, mm", loosest)
+    twin.press("enter")
+
+    mistake = twin.texts(css(".mistake")).join("")
+    expect tab.texts(css(".mistake")).join("") == mistake
+    expect tab.stored(:unsent, "yard") == twin.stored(:unsent, "yard")
+    expect tab.texts(css(".limit")) == limits
+    figures = tab.texts(css(".figure"))
+    if mistake.is_empty() {
+      pairs = figures[3].cut(' ').0.to_int() else panic("Match's figure starts with a number")
+      expect label == "{limit} {pairs.with_noun("pair", "pairs")}"
+      expect "{fields(tab).join("–")} mm" == figures[2]
+    } else {
+      expect label == limit
+    }
+  }
+}
