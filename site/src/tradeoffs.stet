@@ -7,22 +7,24 @@ import ./stock { Stock }
 
 const steps: List<Millimeters> = [-1.0, -0.5, 0.0, 0.5, 1.0, 2.0]
 
-// `pairs` includes those that are already fitted.
-pub data Tradeoff { clearance: Clearance, pairs: Int }
+// `pairs` includes those that are already fitted. It's none for a limit that would be refused.
+pub data Tradeoff { loosest: Gap, pairs: Int? }
 
 pub fn is_offered(loosest: Gap, around: Gap) -> Bool { steps.has(loosest - around) }
 
-pub fn tradeoffs(take stock: Stock, around: Gap) -> List<Tradeoff> {
-  tightest = stock.clearance.tightest
+// The limits around a loosest gap, from `lowest` up. `tightest` is none if he has mistyped it.
+pub fn tradeoffs(take stock: Stock, around: Gap, lowest: Gap, tightest: Gap?) -> List<Tradeoff> {
   var found = List<Tradeoff>()
   for step in steps {
     loosest = Gap.of(around + step) else continue
-    if loosest < tightest { continue }
-    stock.set_clearance(Clearance { tightest, loosest })
-    found.push(Tradeoff {
-      clearance: stock.clearance,
-      pairs: stock.fitted.size + most_pairs(stock),
-    })
+    if loosest < lowest { continue }
+    var pairs: Int? = none
+    if tightest is some(gap) and gap <= loosest {
+      stock.set_clearance(Clearance { tightest: gap, loosest })
+      pairs = stock.fitted.size + most_pairs(stock)
+    }
+
+    found.push(Tradeoff { loosest, pairs })
   }
 
   found

@@ -11,12 +11,18 @@ test "each limit gives the number of pairs that was forecast" (seed: u32) {
     if stock.pieces(kind).get(rng.below(15)) is some(piece) { stock.set_aside(kind, piece) }
   }
 
-  forecasts = tradeoffs(stock, 3.0)
+  tightest = Gap.of(Millimeters.units(rng.below(40))) else panic("that's a gap")
+  forecasts = tradeoffs(stock, 3.0, 0.5, tightest)
+  expect forecasts.size == 6
   for forecast in forecasts {
-    stock.set_clearance(forecast.clearance)
-    expect best_plan(stock, []).size == forecast.pairs
+    if forecast.loosest < tightest {
+      expect forecast.pairs is none
+    } else {
+      stock.set_clearance(Clearance { tightest, loosest: forecast.loosest })
+      expect best_plan(stock, []).size == forecast.pairs
+    }
   }
 }
 
-expect tradeoffs(Stock(), 0.5).map(it => it.clearance.loosest.units) == [5, 10, 15, 25]
-expect tradeoffs(Stock(), 99.9).map(it => it.clearance.loosest.units) == [989, 994, 999]
+expect tradeoffs(Stock(), 0.5, 0.5, 0.5).map(it => it.loosest.units) == [5, 10, 15, 25]
+expect tradeoffs(Stock(), 99.9, 0.5, 0.5).map(it => it.loosest.units) == [989, 994, 999]

@@ -63,7 +63,7 @@ pub fn read_clearance(typed: Typed) -> Clearance {
   Clearance { tightest, loosest }
 }
 
-fn read_gap(text: Str, field: Field) -> Gap {
+pub fn read_gap(text: Str, field: Field) -> Gap {
   Gap.of(read_millimeters(text, field))
     else fail Mistake { field, message: "A gap can be from 0 to 99.9 mm." }
 }

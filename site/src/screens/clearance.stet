@@ -1,8 +1,8 @@
 // The screen for setting how tight and how loose a fit may be.
 import ../parts/pad { Draft, PadForm }
-import ../pieces { Clearance }
+import ../pieces { Clearance, Gap }
 import ../tradeoffs { Tradeoff, is_offered, tradeoffs }
-import ../typing { Typed, read_clearance }
+import ../typing { Typed, read_clearance, read_gap }
 import ../workday
 
 fn allow(clearance: Clearance) {
@@ -14,25 +14,34 @@ fn allow(clearance: Clearance) {
 pub view ClearanceScreen() {
   var draft = Draft {}
 
-  // Pressing a choice doesn't move this, so the choices stay still under his hand.
-  var around = workday.yard.stock.clearance.loosest
+  // What the choices were built around when he pressed one, so that they stay still under his hand.
+  var held: Clearance? = none
 
   live allowed = workday.yard.stock.clearance
   live shown = Typed { first: "{@allowed.tightest}", second: "{@allowed.loosest}" }
 
   // Undo, or another tab, may have taken the clearance somewhere else.
-  live middle = if is_offered(@allowed.loosest, @around) { @around } else { @allowed.loosest }
-  live choices = tradeoffs(workday.yard.stock, @middle)
+  live around = if @held is some(held) and is_offered(@allowed.loosest, held.loosest) {
+    held
+  } else {
+    @allowed
+  }
 
-  fn choose(clearance: Clearance) {
-    @around = @middle
+  // The tightest gap that a limit would be saved with, or none if it's mistyped.
+  live tightest: Gap? = some(read_gap(@draft.typed.or_else(@shown).first, :first)) catch _ { none }
+  live lowest = min(min(@around.tightest, @allowed.tightest), @tightest else @allowed.tightest)
+  live choices = tradeoffs(workday.yard.stock, @around.loosest, @lowest, @tightest)
+
+  fn choose(loosest: Gap) {
+    clearance = read_clearance(Typed { ..@draft.typed, second: "{loosest}" }.or_else(@shown))
+    @held = Clearance { tightest: @lowest, loosest: @around.loosest }
     allow(clearance)
+    @draft = Draft {}
   }
 
   fn save() {
-    clearance = read_clearance(@draft.typed.or_else(@shown))
-    allow(clearance)
-    (@around, @draft) = (clearance.loosest, Draft {})
+    allow(read_clearance(@draft.typed.or_else(@shown)))
+    (@held, @draft) = (none, Draft {})
   }
 
   <section class="beside-pad">
@@ -47,8 +56,11 @@ pub view ClearanceScreen() {
     </PadForm>
     <div class="choices">
       <h2>"What each limit would give"</h2>
-      for choice in @choices key choice.clearance.loosest.units {
-        <Choice choice={choice} on.choose={choose(choice.clearance)}/>
+      for choice in @choices key choice.loosest.units {
+        <Choice
+          choice={choice}
+          on.choose={choose(choice.loosest) catch mistake { @draft.point_out(mistake) }}
+        />
       }
     </div>
   </section>
@@ -58,10 +70,12 @@ view Choice(choice: Tradeoff, on.choose) {
   stock = workday.yard.stock
   tanks = stock.tanks.size - stock.suspects_of(:tank).size
 
-  <button aria-pressed={choice.clearance == stock.clearance} on.click={on.choose()}>
-    <span class="limit">"Up to {choice.clearance.loosest} mm"</span>
-    <progress aria-hidden="true" max={tanks} value={choice.pairs}></progress>
-    <span class="count">{choice.pairs.with_noun("pair", "pairs")}</span>
+  <button aria-pressed={choice.loosest == stock.clearance.loosest} on.click={on.choose()}>
+    <span class="limit">"Up to {choice.loosest} mm"</span>
+    if choice.pairs is some(pairs) {
+      <progress aria-hidden="true" max={tanks} value={pairs}></progress>
+      <span class="count">{pairs.with_noun("pair", "pairs")}</span>
+    }
   </button>
 }
 
