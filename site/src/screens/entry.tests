@@ -89,6 +89,35 @@ test "a number that's taken and a missed point are caught, and can be mended" {
   expect news(tab) == "Added black tank 6, 450.5 mm."
 }
 
+test "wherever a size is keyed, 1200.55 is refused, and the longest sizes are accepted" {
+  set_time_limit(120s)
+  ways: List<(List<Str>, Str)> = [
+    (["Tanks 1", "Next"], "1200.5"),
+    (["Lids 1", "Next"], "1999.9"),
+    (["Lids 1", "Change lid 11", "Next"], "1200.5"),
+    (["Set tank aside", "Go to Check"], "1999.9"),
+  ]
+
+  (buttons, size) = ways[each(0..4)]
+  tab = open_yard([450.0], [449.0])
+  for button in buttons {
+    if button == "Next" { key_in(tab, "") } else { press(tab, button) }
+  }
+
+  saved = tab.stored(:unsent, "yard")
+  within = if tab.count(css("dialog")) > 0 { "dialog" } else { "main" }
+  for is_by_keyboard in [false, true] {
+    if is_by_keyboard { tab.type(css("{within} .current input"), "1200.55") }
+    key_in(tab, if is_by_keyboard { "" } else { "1200.55" })
+    expect tab.is_visible("Enter millimeters, to the nearest tenth.")
+    expect tab.stored(:unsent, "yard") == saved
+    press(tab, css("{within} .pad button", text: "Clear"))
+  }
+
+  key_in(tab, size)
+  expect tab.stored(:unsent, "yard")?.contains(size) == true
+}
+
 test "a half-typed tank waits while he looks at the lids" {
   tab = open_tanks()
   key_in(tab, "42")
