@@ -11,7 +11,14 @@ pub data Typed { first: Text = "", second: Text = "" }
 
 pub data Mistake { field: Field, message: Text }
 
+spec fn Typed.text(self, field: Field) -> Str {
+  if field == :first { @first } else { @second }
+}
+
 pub fn Typed.press(edit self, field: Field, key: Key) {
+  // No figure that he keys is dropped, however many came before it.
+  claim if key is :digit(digit) { @text(field) == "{(old self).text(field)}{digit}" }
+
   edit text = if field == :first { @first } else { @second }
   has_room = text.size < max_characters
   match key {

@@ -12,6 +12,25 @@ expect after([:backspace, :digit(4), :digit(5), :backspace]) == "4"
 expect after([:digit(4), :digit(5), :clear]) == ""
 expect after(List.filled(9, Key.digit(1))) == "111111"
 
+test "any run of keys is read as the number that it spells, or is refused" {
+  var runs: List<Text> = [""]
+  for _ in 0..8 {
+    runs = [""] + runs.flat_map(run => ["0", "5", "."].map(key => run + key))
+  }
+
+  // A point that lands twice is one point.
+  for run in runs.filter(run => not run.contains("..")) {
+    text =
+      after(run.bytes.map(key => if key == '.' { Key.point } else { Key.digit(Int(key - '0')) }))
+    spelled = (if run.has('.') { "0{run}0" } else { run }).to_float()
+    if (some(read_millimeters(text, :second)) catch _ { none }) is some(size) {
+      expect spelled == F64(size.units) / 10.0
+    }
+
+    if (some(read_number(text)) catch _ { none }) is some(number) { expect spelled == F64(number) }
+  }
+}
+
 test "a size can be spelled in several ways" {
   second = each("450", "450.", "450.0", " 450,0 ", "0450", "450.00")
   expect read_piece(Typed { first: "07", second }, :black) == black(7, 450.0)
