@@ -1,9 +1,6 @@
 // What's typed on the number pad, and how it's read. Each form has two numbers.
 import ./pieces { ChalkNumber, Clearance, Color, Diameter, Gap, Millimeters, Piece }
 
-// This is enough for the largest size, 1999.9.
-pub const max_characters = 6
-
 pub type Field = first | second
 pub type Key = digit(Int) | point | backspace | clear
 
@@ -20,10 +17,10 @@ pub fn Typed.press(edit self, field: Field, key: Key) {
   claim if key is :digit(digit) { @text(field) == "{(old self).text(field)}{digit}" }
 
   edit text = if field == :first { @first } else { @second }
-  has_room = text.size < max_characters
   match key {
-    :digit(digit) => if has_room { text.add("{digit}") }
-    :point => if has_room and not text.has('.') {
+    :digit(digit) => text.add("{digit}")
+    // A glove may land twice on the point. Any other second point is kept, for reading to refuse.
+    :point => if not text.ends_with(".") {
       text.add(if text.is_empty() { "0." } else { "." })
     }
     :backspace => text = text.first_bytes(max(text.size - 1, 0))

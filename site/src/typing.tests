@@ -10,7 +10,7 @@ expect after([:digit(4), :point, :point, :digit(5)]) == "4.5"
 expect after([:point, :digit(5)]) == "0.5"
 expect after([:backspace, :digit(4), :digit(5), :backspace]) == "4"
 expect after([:digit(4), :digit(5), :clear]) == ""
-expect after(List.filled(9, Key.digit(1))) == "111111"
+expect after(List.filled(9, Key.digit(1))) == "111111111"
 
 test "any run of keys is read as the number that it spells, or is refused" {
   var runs: List<Text> = [""]
@@ -37,9 +37,9 @@ test "a size can be spelled in several ways" {
 }
 
 test "a mistake names the field that it's in" {
-  first = each("", "1.5", "-1", "10000", "x")
+  first = each("", "1.5", "-1", "10000", "x", "9".repeat(30))
   expect read_piece(Typed { first, second: "450" }, :black) fails Mistake { field: :first, .. }
-  second = each("", ".", "0", "-450", "450.55", "2000", "4505", "x")
+  second = each("", ".", "0", "-450", "450.55", "2000", "4505", "x", "4.5.0", "9".repeat(30))
   expect read_piece(Typed { first: "1", second }, :black) fails Mistake { field: :second, .. }
 }
 

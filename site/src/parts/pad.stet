@@ -1,7 +1,7 @@
 // A form of one or two numbers, with the pad that types them. A keyboard works too.
 import icons { Icon }
 import ../glove
-import ../typing { Field, Key, Mistake, Typed, max_characters }
+import ../typing { Field, Key, Mistake, Typed }
 import ../workday { glove_bounce }
 
 pub data Draft { typed: Typed = Typed {}, field: Field = :first, message: Text = "" }
@@ -85,7 +85,6 @@ view NumberField(label: Str, edit text: Text, shown: Str, is_current: Bool, on.e
     <input
       inputmode="none"
       autocomplete="off"
-      maxlength={max_characters}
       placeholder={shown}
       value={edit @text}
       autofocus={is_current}
