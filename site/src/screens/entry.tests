@@ -304,3 +304,33 @@ test "whatever he does, in this tab or another, each pad is on the color that he
     }
   }
 }
+
+test "a lid whose number is corrected stays with its tank, after a reload and Undo too" {
+  tab = open_yard([450.0], [449.0, 449.0])
+  expect instruction(tab) == "Put black lid 11 on black tank 1"
+  for button in ["Lids 2", "Change lid 11"] { press(tab, button) }
+  enter(tab, "17", "")
+  for _ in 0..2 {
+    go_to(tab, "Left over")
+    expect tab.texts(css(".lids strong")) == ["Lid 12"]
+    go_to(tab, "Match")
+    expect instruction(tab) == "Put black lid 17 on black tank 1"
+    tab.reload()
+  }
+
+  press(tab, "Undo")
+  expect instruction(tab) == "Put black lid 11 on black tank 1"
+}
+
+test "a tank whose number is corrected keeps its lid" {
+  tab = open_yard([450.0, 450.0], [449.0])
+  for button in ["Set tank aside", "Check 1 aside", "Same size", "Tanks 2", "Change tank 2"] {
+    press(tab, button)
+  }
+
+  enter(tab, "7", "")
+  go_to(tab, "Match")
+  expect instruction(tab) == "Put black lid 11 on black tank 7"
+  go_to(tab, "Left over")
+  expect tab.texts(css(".tanks h2")) == ["Tank 1"]
+}
