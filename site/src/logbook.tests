@@ -101,6 +101,55 @@ test "all afternoon the facts are his, the plan is the best there is, and Undo r
   expect reloaded.undo() is none
 }
 
+// Which pieces are paired, by their places in the lists, which a correction doesn't change.
+fn places(stock: Stock, pairs: [Pair]) -> Set<(Size?, Size?)> {
+  Set.of(pairs.map(pair => (stock.tanks.find(pair.tank), stock.lids.find(pair.lid))))
+}
+
+test "a correction moves no more pairs than it has to, and one of just a number moves none" (
+  seed: u32,
+) {
+  var rng = random.new(seed), book = Logbook()
+  for _ in 0..150 {
+    book.apply(random_change(edit rng, book.yard)) catch _ { continue }
+    before = copy book.yard
+    kind = Kind.all[rng.below(2)]
+    was = before.stock.pieces(kind).get(rng.below(6)) else continue
+    other = random_piece(edit rng)
+    is_just_a_number = rng.below(2) == 0
+    now = if is_just_a_number { Piece { ..was, number: other.number } } else { other }
+    book.apply(:correct(kind, was, now)) catch _ { continue }
+
+    (stock, suggested) = (copy book.yard.stock, copy book.yard.suggested)
+    (had, has) = (places(before.stock, before.suggested), places(stock, suggested))
+    if is_just_a_number {
+      // It may have become the twin of a removed piece, and a rejected pair is never offered.
+      is_rejected = places(stock, stock.rejected).any(pair => had.has(pair))
+      expect is_rejected or has == had
+    }
+
+    if stock.tanks.size > 6 { continue }
+    best = grade(suggested, on_order: stock.on_order)
+    for plan in all_plans(facts_of(stock).open_pairs()) {
+      if grade(plan, on_order: stock.on_order) != best { continue }
+      expect places(stock, plan).count(pair => had.has(pair)) <= has.count(pair => had.has(pair))
+    }
+  }
+}
+
+test "a number that makes a pair one that he has rejected does part it" {
+  (tank, lid) = (black(1, 450.0), black(11, 449.0))
+  var book = Logbook()
+  book.apply(:add(:tank, tank))
+  book.apply(:add(:lid, lid))
+  book.apply(:reject(Pair { tank, lid }))
+  book.apply(:remove(:lid, lid))
+  book.apply(:add(:lid, black(12, 449.0)))
+  expect book.yard.suggested.size == 1
+  book.apply(:correct(:lid, black(12, 449.0), lid))
+  expect book.yard.suggested.is_empty()
+}
+
 test "the last fifty changes can be undone" {
   var book = Logbook()
   for number in 1..=53 { book.apply(:add(:tank, black(number, 450.0))) }
