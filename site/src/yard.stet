@@ -147,7 +147,19 @@ pub fn Yard.apply(edit self, change: Change) {
 
   // Check starts from the top whenever it gets another piece.
   check_place = if stock.suspects().size > @stock.suspects().size { none } else { @check_place }
-  self = Yard { suggested: best_plan(stock, @suggested), stock, place, check_place }
+  self = Yard {
+    suggested: best_plan(stock, carried_over(@suggested, change)),
+    stock,
+    place,
+    check_place,
+  }
+}
+
+// A corrected piece is still the same one, so the matcher should know it in its earlier
+// suggestions.
+fn carried_over(suggested: [Pair], change: Change) -> List<Pair> {
+  :correct(kind, was, now) = change else return suggested
+  suggested.map(pair => pair.corrected(kind, was, now))
 }
 
 // The fitted or suggested pair that this piece is in.
