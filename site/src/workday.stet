@@ -22,7 +22,8 @@ pub table Screen | label: Str {
 
 pub var screen = Screen.matching
 
-live saved = storage.slot("yard", Logbook(), area: :unsent, shows_notice: false, on.outside_change: catch_up())
+live saved =
+  storage.slot("yard", Logbook(), area: :unsent, shows_notice: false, on.outside_change: catch_up())
 
 // The change that Undo has just taken back.
 var undone: Change? = none

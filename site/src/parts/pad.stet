@@ -111,6 +111,12 @@ view Pad(go: Str, is_guarded: Bool = false, on.key: Key, on.go) {
     <button class="backspace" aria-label="Backspace" on.click={on.key(:backspace)}>
       <Icon name={icons.delete}/>
     </button>
-    <button class="primary word go" data-guarded={is_guarded or go_once.running} on.click={go_once()}>{go}</button>
+    <button
+      class="primary word go"
+      data-guarded={is_guarded or go_once.running}
+      on.click={go_once()}
+    >
+      {go}
+    </button>
   </div>
 }

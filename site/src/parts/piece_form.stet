@@ -6,7 +6,14 @@ import ./drawings { Swatch }
 import ./pad { Draft, PadForm }
 
 // Adds a piece, or corrects the one that's given as `was`.
-pub view PieceForm(kind: Kind, edit draft: Draft, color: Color, was: Piece? = none, on.pick: Color, on.saved) {
+pub view PieceForm(
+  kind: Kind,
+  edit draft: Draft,
+  color: Color,
+  was: Piece? = none,
+  on.pick: Color,
+  on.saved,
+) {
   live shown = if was is some(piece) {
     Typed { first: "{piece.number}", second: "{piece.size}" }
   } else {
