@@ -25,6 +25,7 @@ test "an afternoon ends with shipping, which keeps the leftovers for tomorrow" {
   expect tab.texts(css(".tanks h2")) == ["Tank 6", "Tank 11", "Tank 15"]
 
   go_to(tab, "Lids")
+  press(tab, "Black")
   enter(tab, "24", "408")
   go_to(tab, "Match")
   expect instruction(tab) == "Put black lid 24 on black tank 11"

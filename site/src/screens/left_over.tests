@@ -31,6 +31,7 @@ test "each leftover tank shows the lid that would rescue it, and why no spare do
 test "entering the lid that's asked for rescues the tank, but one a tenth bigger doesn't" {
   tab = open_sample()
   go_to(tab, "Lids")
+  press(tab, "Black")
   enter(tab, "40", "409.4")
   go_to(tab, "Left over")
   expect tab.is_visible("Spare lid 40 is 0.1 mm too big.")
