@@ -94,6 +94,20 @@ test "a save from before there were orders opens as it was, with its Undo" {
   expect tab.is_visible("0 aside") and instruction(tab) == "Put black lid 11 on black tank 1"
 }
 
+// The page saved this with tank 2 on order, after Doesn't Fit for lid 11 on it. Tank 1 and the lid
+// had then been set aside, and the tank skipped on Check.
+const saved_with_orders: Str = embed "saved_with_orders.json"
+
+test "a save with an order, misses and a place on Check opens as it was, with its Undo" {
+  tab = open_saved(saved_with_orders)
+  go_to(tab, "Check")
+  expect instruction(tab) == "Measure black lid 11" and tab.is_visible("Didn't fit tank 2.")
+  go_to(tab, "Tanks")
+  expect rows(tab) == ["2 Black On order 450.5 None", "1 Black 450.0 Aside"]
+  for _ in 0..3 { press(tab, "Undo") }
+  expect rows(tab) == ["2 Black On order 450.5 Lid 11", "1 Black 450.0 None"]
+}
+
 test "he can work on when the tablet's storage is full" {
   tab = open_sample()
   tab.set_storage_full(true)

@@ -109,3 +109,22 @@ fn tap_first(tab: BrowserTab, saved: Str?, guard: Guard) {
   for button in guard.before { press(tab, button) }
   hold(tab, guard.first, 0ms)
 }
+
+fn press_enter_twice(tab: BrowserTab, apart: Duration) {
+  tab.press("enter")
+  wait(apart)
+  tab.press("enter")
+  wait(1s)
+}
+
+test "a keyboard's second Enter is ignored within a guard time too" {
+  tab = open_sample()
+  tab.focus("Fits")
+  press_enter_twice(tab, 400ms)
+  expect news(tab) == "Lid 24 fits tank 1." and tab.is_visible("1 of 13 fitted")
+  press_enter_twice(tab, 1s)
+  expect tab.is_visible("3 of 13 fitted")
+  tab.focus("Undo")
+  press_enter_twice(tab, 150ms)
+  expect tab.is_visible("2 of 13 fitted")
+}

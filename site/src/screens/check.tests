@@ -170,3 +170,17 @@ test "a piece that another tab brings back isn't scrapped on the strength of an 
   expect first.is_visible("The yard was changed in another tab. Please look again.")
   expect first.is_visible("Tanks 16")
 }
+
+test "a mistake goes at the next key, and a half-typed size goes when he leaves Check" {
+  tab = open_sample()
+  press(tab, "Set tank aside")
+  go_to(tab, "Check")
+  key_in(tab, "0")
+  expect tab.is_visible("The size has to be more than 0.")
+  press(tab, "4")
+  expect not tab.is_visible("The size has to be more than 0.")
+  expect tab.value("Opening now, mm") == "04"
+  go_to(tab, "Match")
+  go_to(tab, "Check")
+  expect tab.value("Opening now, mm") == ""
+}

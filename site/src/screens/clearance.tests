@@ -137,3 +137,27 @@ test "whatever he has keyed, a limit does what keying it and Save would, and cou
     }
   }
 }
+
+test "the limits stay still when he presses one, and center on it at his next visit" {
+  tab = open_sample()
+  go_to(tab, "Clearance")
+  press(tab, "Up to 5.0 mm 15 pairs")
+  expect tab.texts(css(".limit"))
+    == ["2.0", "2.5", "3.0", "3.5", "4.0", "5.0"].map(mm => "Up to {mm} mm")
+  go_to(tab, "Match")
+  go_to(tab, "Clearance")
+  expect tab.texts(css(".limit"))
+    == ["4.0", "4.5", "5.0", "5.5", "6.0", "7.0"].map(mm => "Up to {mm} mm")
+  expect tab.texts(css(".count")) == [14, 15, 15, 15, 15, 15].map(count => "{count} pairs")
+}
+
+test "a clearance of just one gap has no limit under it, and the gauge's needle is in the middle" {
+  tab = open_yard([450.0], [449.0])
+  go_to(tab, "Clearance")
+  enter(tab, "1.0", "1.0")
+  expect tab.texts(css(".limit")) == ["1.0", "1.5", "2.0", "3.0"].map(mm => "Up to {mm} mm")
+  expect tab.texts(css(".count")) == List.filled(4, Text("1 pair"))
+  go_to(tab, "Match")
+  expect tab.is_visible("Gap 1.0 mm")
+  expect tab.attribute(css(".needle"), "style")?.contains("50%") == true
+}

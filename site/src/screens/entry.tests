@@ -334,3 +334,44 @@ test "a tank whose number is corrected keeps its lid" {
   go_to(tab, "Left over")
   expect tab.texts(css(".tanks h2")) == ["Tank 1"]
 }
+
+test "a size of 0 is refused, and after tank 9999 there's no next number to offer" {
+  tab = open_tanks()
+  enter(tab, "9999", "0")
+  expect tab.is_visible("The size has to be more than 0.")
+  tab.click("Clear")
+  key_in(tab, "450")
+  expect news(tab) == "Added black tank 9999, 450.0 mm."
+  expect (tab.attribute("Tank number", "placeholder") else "") == ""
+  press(tab, "Next")
+  expect tab.is_visible("Enter the chalked number, up to 9999.")
+  expect tab.texts(css("label.current")) == ["Tank number"]
+}
+
+test "a reload drops a half-typed tank, and the color that he picked for it" {
+  tab = open_tanks()
+  enter(tab, "1", "450")
+  press(tab, "White")
+  key_in(tab, "42")
+  for key in ["4", "5"] { press(tab, key) }
+  expect tab.value("Tank number") == "42" and tab.value("Opening, mm") == "45"
+  tab.reload()
+  go_to(tab, "Tanks")
+  expect pad_color(tab) == "Black" and tab.texts(css("label.current")) == ["Tank number"]
+  expect tab.attribute("Tank number", "placeholder") == "2"
+  expect tab.value("Tank number") == "" and tab.value("Opening, mm") == ""
+}
+
+test "the pencil refuses a number that's taken, and a renumbered tank comes up by its new one" {
+  tab = open_yard([450.0, 460.0], [449.0, 459.0])
+  go_to(tab, "Tanks")
+  press(tab, "Change tank 1")
+  key_in(tab, "2")
+  expect tab.is_visible("There's already a tank 2.")
+  press(tab, css("dialog .pad button", text: "Clear"))
+  enter(tab, "7", "")
+  go_to(tab, "Match")
+  expect instruction(tab) == "Put black lid 12 on black tank 2"
+  press(tab, "Fits")
+  expect instruction(tab) == "Put black lid 11 on black tank 7"
+}

@@ -1,5 +1,5 @@
 import test_tabs { css }
-import ../steps { go_to, instruction, open_yard, press }
+import ../steps { enter, go_to, instruction, news, open_yard, press }
 
 with test_tabs
 
@@ -24,4 +24,24 @@ test "every tank is said to have a lid only once none is aside" {
   expect not tab.is_visible("Every tank has a lid.")
   for button in ["Go to Check", "Scrap", "Scrap it", "Go to Match"] { press(tab, button) }
   expect tab.is_visible("Every tank has a lid.") and not tab.is_visible("Go to Check")
+}
+
+test "with no tanks Match leads to Tanks, and a tank that no lid could fit says so" {
+  tab = open_yard([], [449.0])
+  expect tab.texts(css(".notice :is(h1, p)")) == ["There are no tanks yet"]
+  press(tab, "Enter tanks")
+  enter(tab, "1", "0.5")
+  expect news(tab) == "Added black tank 1, 0.5 mm."
+  go_to(tab, "Match")
+  expect tab.texts(css(".notice :is(h1, p)")) == [
+    "There are no pairs to try",
+    "Each lid is the wrong color, is outside the clearance, or has been tried already.",
+  ]
+
+  go_to(tab, "Left over")
+  expect tab.texts(css(".tanks p")) == [
+    "Opening 0.5 mm",
+    "No lid is small enough. Check the opening's size.",
+    "Spare lid 11 is 449.0 mm too big.",
+  ]
 }
