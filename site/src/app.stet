@@ -43,6 +43,8 @@ claim never uses Storage.set except [
 view Page() { <glove.Steadied><Frame/></glove.Steadied> }
 
 view Frame() {
+  live undoing = glove.guard()
+
   <div class="page light">
     <tabs.Tabs
       id="screens"
@@ -69,13 +71,9 @@ view Frame() {
       </tabs.Panel>
     </main>
     <footer>
-      <button
-        disabled={not workday.can_undo}
-        data-guarded={workday.undo.running}
-        on.click={workday.undo()}
-      >
+      <glove.Button guard={@undoing} disabled={not workday.can_undo} on.press={workday.undo()}>
         <Icon name={icons.undo_2}/>"Undo"
-      </button>
+      </glove.Button>
       <div class="messages"><UnsavedWarning/><p class="news" role="status">{workday.news}</p></div>
       <NewYard/>
     </footer>

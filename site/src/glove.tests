@@ -128,3 +128,13 @@ test "a keyboard's second Enter is ignored within a guard time too" {
   press_enter_twice(tab, 150ms)
   expect tab.is_visible("2 of 13 fitted")
 }
+
+test "Same size doesn't hold up the next size's first figure, nor a refused Save Same size" {
+  tab = open_sample()
+  for button in ["Set tank aside", "Set tank aside", "Check 2 aside"] { press(tab, button) }
+  for button in ["Same size", "4"] { hold(tab, button, 0ms) }
+  expect instruction(tab) == "Measure black tank 2" and tab.value("Opening now, mm") == "4"
+  press(tab, "Clear")
+  for button in ["Save", "Same size"] { hold(tab, button, 0ms) }
+  expect tab.is_visible("Nothing is set aside")
+}

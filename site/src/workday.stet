@@ -7,9 +7,6 @@ import ./pieces { ChalkNumber, Color, Kind }
 import ./wording
 import ./yard { Change }
 
-// A glove often lands twice, so where it matters, a second press within this time is ignored.
-pub const glove_bounce = 300ms
-
 pub table Screen | label: Str {
   tanks          | "Tanks"
   lids           | "Lids"
@@ -83,9 +80,7 @@ pub fn apply_or_say_why(change: Change) {
 
 pub fn say_out_of_date() { toasts.show(wording.out_of_date, kind: :warning) }
 
-pub action undo() {
-  skip if running
-
+pub fn undo() {
   seen = @saved.value
   @undone = @saved.change(it => {
     it.check_seen(seen)
@@ -96,7 +91,6 @@ pub action undo() {
   }
 
   if @undone is not none and seen.steps.last() is some(step) { follow(step) }
-  await sleep(glove_bounce)
 }
 
 pub fn skip() { @saved.change(it => it.skip()) }

@@ -2,7 +2,6 @@
 import icons { Icon }
 import ../glove
 import ../typing { Field, Key, Mistake, Typed }
-import ../workday { glove_bounce }
 
 pub data Draft { typed: Typed = Typed {}, field: Field = :first, message: Text = "" }
 
@@ -62,7 +61,7 @@ pub view PadForm(
 }
 
 // Asks for just a size, which goes in the draft's second field.
-pub view SizeForm(edit draft: Draft, label: Str, is_guarded: Bool, on.finish) {
+pub view SizeForm(edit draft: Draft, label: Str, on.finish) {
   fn press(key: Key) {
     glove.allow_repeat()
     @draft.typed.press(:second, key)
@@ -74,7 +73,7 @@ pub view SizeForm(edit draft: Draft, label: Str, is_guarded: Bool, on.finish) {
       <NumberField label={label} text={edit @draft.typed.second} shown="" is_current={true}/>
     </div>
     <p class="mistake" role="alert">{@draft.message}</p>
-    <Pad go="Save" is_guarded={is_guarded} on.key={press(value)} on.go={on.finish()}/>
+    <Pad go="Save" on.key={press(value)} on.go={on.finish()}/>
   </div>
 }
 
@@ -93,13 +92,8 @@ view NumberField(label: Str, edit text: Text, shown: Str, is_current: Bool, on.e
   </label>
 }
 
-view Pad(go: Str, is_guarded: Bool = false, on.key: Key, on.go) {
-  action go_once() {
-    skip if running
-
-    on.go()
-    await sleep(glove_bounce)
-  }
+view Pad(go: Str, on.key: Key, on.go) {
+  live going_on = glove.guard()
 
   <div class="pad" role="group" aria-label="Number pad">
     for digit in 1..=9 {
@@ -111,12 +105,6 @@ view Pad(go: Str, is_guarded: Bool = false, on.key: Key, on.go) {
     <button class="backspace" aria-label="Backspace" on.click={on.key(:backspace)}>
       <Icon name={icons.delete}/>
     </button>
-    <button
-      class="primary word go"
-      data-guarded={is_guarded or go_once.running}
-      on.click={go_once()}
-    >
-      {go}
-    </button>
+    <glove.Button class="primary word go" guard={@going_on} on.press={on.go()}>{go}</glove.Button>
   </div>
 }

@@ -1,6 +1,7 @@
 // The pieces that are aside, one at a time, to be measured again.
 import icons { Icon }
 import widgets/dialog
+import ../glove
 import ../parts/drawings { LidDrawing, TankDrawing }
 import ../parts/pad { Draft, SizeForm }
 import ../pieces { Diameter, Piece }
@@ -9,9 +10,10 @@ import ../typing { read_size }
 import ../wording
 import ../workday
 
-action bring_back(suspect: Suspect, size: Diameter) {
-  skip if running
+// This guards both Same size and the pad's Save, since either puts the next piece under his glove.
+live bringing_back = glove.guard()
 
+fn bring_back(suspect: Suspect, size: Diameter) {
   Suspect { kind, piece } = suspect
   workday.apply_or_say_why(
     if size == piece.size {
@@ -20,8 +22,6 @@ action bring_back(suspect: Suspect, size: Diameter) {
       :correct(kind, piece, Piece { ..piece, size })
     }
   )
-
-  await sleep(workday.glove_bounce)
 }
 
 action ask_to_scrap(suspect: Suspect) {
@@ -54,18 +54,18 @@ pub fn scrap(suspect: Suspect) {
 
 pub view Check() {
   if workday.yard.to_check() is some(suspect) {
-    <section class="beside-pad">
+    <glove.ButtonGroup class="beside-pad" guard={@bringing_back}>
       <div class="suspect">
         <h1>{wording.aside_count(workday.suspects.size)}</h1>
         <Instruction suspect={suspect}/>
         <div class="choices">
-          <button
+          <glove.Button
             class="same"
-            data-guarded={bring_back.running}
-            on.click={bring_back(suspect, suspect.piece.size)}
+            guard={@bringing_back}
+            on.press={bring_back(suspect, suspect.piece.size)}
           >
             "Same size"
-          </button>
+          </glove.Button>
           <button class="danger" on.click={ask_to_scrap(suspect)}>"Scrap"</button>
           <button disabled={workday.suspects.size < 2} on.click={workday.skip_check()}>
             "Skip"<Icon name={icons.skip_forward}/>
@@ -74,7 +74,7 @@ pub view Check() {
       </div>
       // The key stops a half-typed size from passing to the next piece.
       <NewSize suspect={suspect} key={suspect}/>
-    </section>
+    </glove.ButtonGroup>
   } else {
     <section class="notice">
       <h1>"Nothing is set aside"</h1>
@@ -111,12 +111,14 @@ view Instruction(suspect: Suspect) {
 view NewSize(suspect: Suspect) {
   var draft = Draft {}
 
-  fn save() { bring_back(suspect, read_size(@draft.typed.second)) }
+  fn save() {
+    size = read_size(@draft.typed.second)
+    @bringing_back.admit(() => bring_back(suspect, size))
+  }
 
   <SizeForm
     draft={edit @draft}
     label="{suspect.kind.size_label} now, mm"
-    is_guarded={bring_back.running}
     on.finish={save() catch mistake { @draft.point_out(mistake) }}
   />
 }

@@ -64,7 +64,7 @@
 
 /* These stay in one row, so that they take no room from the instruction. */
 @media (max-width: 45rem) {
-  .top button { flex-direction: column; gap: 0; max-width: 4.75rem; padding: 0 0.25rem; font-size: 1rem; line-height: 1.1; white-space: normal }
+  .top :global(button) { flex-direction: column; gap: 0; max-width: 4.75rem; padding: 0 0.25rem; font-size: 1rem; line-height: 1.1; white-space: normal }
   .progress { font-size: min(1.25rem, 4.1vw); white-space: nowrap }
 }
 

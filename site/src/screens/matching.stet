@@ -1,5 +1,6 @@
 // One instruction at a time, with the two answers to it.
 import icons { Icon }
+import ../glove
 import ../parts/drawings { LidDrawing, TankDrawing }
 import ../parts/gauge { Gauge }
 import ../parts/order_tag { OrderTag }
@@ -16,45 +17,38 @@ table Verdict | label: Str {
 data Answer { pair: Pair, verdict: Verdict? }
 
 pub view Matching() {
-  var answered: Answer? = none
+  var last_answer: Answer? = none
 
-  // The answer is saved at once, but its pair stays up for a moment. Otherwise a glove that landed
-  // twice would answer for the next pair too.
-  action answer(pair: Pair, verdict: Verdict) {
-    skip if running
+  live answering = glove.guard(time: glove.answer_time)
+  live setting_aside = glove.guard()
 
-    @answered = Answer { pair, verdict }
+  // An answer is saved at once, but its pair stays on the screen for as long as the guard is up.
+  live answered = if @answering.is_up { @last_answer } else { none }
+
+  fn answer(pair: Pair, verdict: Verdict) {
+    @last_answer = Answer { pair, verdict }
     workday.apply(if verdict == :fits { :confirm(pair) } else { :reject(pair) }) catch _ {
-      @answered = Answer { pair, verdict: none }
+      @last_answer = Answer { pair, verdict: none }
       workday.say_out_of_date()
     }
-
-    await sleep(700ms)
-    @answered = none
-  }
-
-  action set_aside(kind: Kind, piece: Piece) {
-    skip if running
-
-    workday.apply_or_say_why(:set_aside(kind, piece))
-    await sleep(workday.glove_bounce)
   }
 
   if (@answered?.pair else workday.yard.instruction()) is some(pair) {
-    <section class="matching" data-guarded={answer.running}>
+    // This covers the whole screen, since other buttons may come under a glove that rests anywhere.
+    <glove.Area class="matching" guard={@answering}>
       <div class="top">
         <Progress/>
         for kind in [Kind.lid, Kind.tank] {
-          <button
-            disabled={answer.running}
-            data-guarded={set_aside.running}
-            on.click={set_aside(kind, pair.piece(kind))}
+          <glove.Button
+            guard={@setting_aside}
+            disabled={@answering.is_up}
+            on.press={workday.apply_or_say_why(:set_aside(kind, pair.piece(kind)))}
           >
             "Set {kind.name} aside"
-          </button>
+          </glove.Button>
         }
         <button
-          disabled={workday.yard.suggested.size < 2 or answer.running}
+          disabled={workday.yard.suggested.size < 2 or @answering.is_up}
           on.click={workday.skip()}
         >
           "Skip"<Icon name={icons.skip_forward}/>
@@ -62,29 +56,24 @@ pub view Matching() {
       </div>
       <Instruction pair={pair} verdict={@answered?.verdict}/>
       <Gauge gap={pair.gap()} clearance={workday.yard.stock.clearance}/>
-      <Answers on.answer={answer(pair, value)}/>
-    </section>
+      <Answers guard={@answering} on.answer={answer(pair, value)}/>
+    </glove.Area>
   } else {
     <Idle/>
   }
 }
 
-view Answers(on.answer: Verdict) {
-  var is_ready = false
-
+view Answers(guard: glove.guard, on.answer: Verdict) {
   // These may appear under the button that led here, which a glove could press a second time.
-  task get_ready {
-    await sleep(workday.glove_bounce)
-    @is_ready = true
-  }
+  live appearing = glove.guard(starts_up: true)
 
-  <div class="answers" data-guarded={not @is_ready}>
+  <glove.Area class="answers" guard={@appearing}>
     for verdict in Verdict.all {
-      <button class={verdict.name} on.click={if @is_ready { on.answer(verdict) }}>
+      <glove.Button class={verdict.name} guard={guard} on.press={on.answer(verdict)}>
         <Icon name={if verdict == :fits { icons.check } else { icons.x }}/>{verdict.label}
-      </button>
+      </glove.Button>
     }
-  </div>
+  </glove.Area>
 }
 
 view Progress() {
