@@ -219,12 +219,16 @@ test "Undo doesn't take back a rejection that its tab hasn't shown" {
   tab = open_sample()
   press(tab, "Fits")
   answer_unheard(tab, ["Fits", "Doesn't Fit"])
+  newest = tab.stored(:unsent, "yard")
   expect news(tab) == "Lid 24 fits tank 1."
   press(tab, "Undo")
   expect news(tab) == "Lid 26 doesn't fit tank 2."
   expect tab.is_visible("The yard was changed in another tab. Please look again.")
   press(tab, "Undo")
   expect news(tab) == "Undone: Lid 26 doesn't fit tank 2."
+  tab.store(:unsent, "yard", newest, is_heard: false)
+  press(tab, "Undo")
+  expect news(tab) == "Lid 26 doesn't fit tank 2."
 }
 
 test "no button changes a yard that its tab hasn't shown" {

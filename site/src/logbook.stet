@@ -48,8 +48,18 @@ pub fn Logbook.check_seen(self, seen: Logbook) {
   if @yard != seen.yard or @steps.last() != seen.steps.last() { fail Refusal.out_of_date }
 }
 
-pub fn Logbook.apply(edit self, change: Change) {
+// The steps that have been made since `seen` was the last. Returns none if it's no longer in the
+// book, as when it has been undone.
+pub fn Logbook.steps_after(self, seen: Step?) -> List<Step>? {
+  last = seen else return @steps
+  at = try @steps.find_last_where(step => step == last)
+  @steps[at + 1..]
+}
+
+// Returns the step that it made.
+pub fn Logbook.apply(edit self, change: Change) -> ignorable Step {
   claim if fails { self == old self } else { @steps.last() == Step { change, before: old @yard } }
+  claim if succeeds { @steps.last() == result }
 
   // The yard's promises hold of what the page saves, however full the book is.
   claim succeeds == promises.is_acceptable(old @yard, change)
@@ -99,11 +109,12 @@ pub fn Logbook.apply(edit self, change: Change) {
     @steps.size == min(old @steps.size + 1, 50)
   }
 
-  before = copy @yard
+  made = Step { change, before: @yard }
   @yard.apply(change)
-  proof promises.aside_follows(before, change, @yard.stock)
-  @steps.push(Step { change, before })
+  proof promises.aside_follows(made.before, change, @yard.stock)
+  @steps.push(made)
   @steps.remove_range(0, first_to_keep(@yard, @steps))
+  made
 }
 
 // The latest step is always kept, so that an answer can be undone in any yard.
@@ -124,16 +135,16 @@ fn first_to_keep(yard: Yard, steps: [Step]) -> Size {
   steps.size - 1
 }
 
-// Returns the change that it took back.
-pub fn Logbook.undo(edit self) -> Change? {
+// Returns the step that it took back.
+pub fn Logbook.undo(edit self) -> Step? {
   claim match (old @steps).last() {
-    some(step) => @yard == step.before and @steps + [step] == old @steps and result == step.change
+    some(step) => @yard == step.before and @steps + [step] == old @steps and result == step
     none => self == old self and result is none
   }
 
-  Step { change, before } = try @steps.pop()
-  @yard = before
-  change
+  undone = try @steps.pop()
+  @yard = undone.before
+  undone
 }
 
 // Moving between instructions changes no pairing, so it isn't a step to undo.
@@ -148,5 +159,5 @@ pub fn undo_is_exact(take book: Logbook, change: Change) -> Bool {
 
   before = copy book.yard
   book.apply(change)
-  book.undo() == change and book.yard == before
+  book.undo()?.change == change and book.yard == before
 }

@@ -1,9 +1,8 @@
-// The page's state: the saved logbook, the pads' colors, and which screen is showing.
+// The page's state: the saved logbook, what last happened to it, and which screen is showing.
 import storage
 import widgets/toasts
 import ./logbook { Logbook, Step }
-import ./pad_color { latest_color, resets_pad, steps_since }
-import ./pieces { ChalkNumber, Color, Kind }
+import ./pieces { ChalkNumber }
 import ./wording
 import ./yard { Change }
 
@@ -19,24 +18,31 @@ pub table Screen | label: Str {
 
 pub var screen = Screen.matching
 
-live saved =
-  storage.slot("yard", Logbook(), area: :unsent, shows_notice: false, on.outside_change: catch_up())
+live saved = storage.slot(
+  "yard",
+  Logbook(),
+  area: :unsent,
+  shows_notice: false,
+  on.outside_change: record(:loaded),
+)
 
-// The change that Undo has just taken back.
-var undone: Change? = none
+// The logbook is loaded when the page opens, and again whenever another tab has saved it.
+pub type Turn = loaded | made(Step) | undone(Step)
+
+pub var latest_turn = Turn.loaded
+
+// Two turns in a row can be just alike, so code that follows them watches this.
+pub var turn_count = 0
 
 pub live yard = @saved.value.yard
 pub live suspects = @yard.stock.suspects()
 pub live is_unsaved = @saved.has_failed
-pub live can_undo = not @saved.value.steps.is_empty()
+pub live last_step: Step? = @saved.value.steps.last()
+pub live can_undo = @last_step is not none
 
-// The color of the next tank and of the next lid, and the latest step that they've followed.
-pub var pad_colors = Kind.all.map(kind => latest_color(@yard.stock, kind))
-var followed: Step? = @saved.value.steps.last()
-
-pub live news = if @undone is some(change) {
-  "Undone: {wording.change(change)}"
-} else if @saved.value.steps.last() is some(step) {
+pub live news = if @latest_turn is :undone(step) {
+  "Undone: {wording.change(step.change)}"
+} else if @last_step is some(step) {
   wording.step(step, @yard)
 } else if @saved.is_unreadable {
   "The saved yard couldn't be read, so this one is empty."
@@ -46,31 +52,21 @@ pub live news = if @undone is some(change) {
 
 pub fn show(next: Screen) { @screen = next }
 
-pub fn pick_color(kind: Kind, color: Color) { @pad_colors[Int(kind)] = color }
+pub fn steps_after(seen: Step?) -> List<Step>? { @saved.value.steps_after(seen) }
 
-// For a step that has just been made or undone.
-fn follow(step: Step) {
-  for kind in Kind.all {
-    if resets_pad(step, kind) { pick_color(kind, latest_color(@yard.stock, kind)) }
-  }
-
-  @followed = @saved.value.steps.last()
-}
-
-fn catch_up() {
-  @undone = none
-  for step in steps_since(@followed, @saved.value.steps) { follow(step) }
+fn record(turn: Turn) {
+  @latest_turn = turn
+  @turn_count += 1
 }
 
 pub fn apply(change: Change) {
   seen = @saved.value
-  @saved.change(it => {
+  step = @saved.change(it => {
     it.check_seen(seen)
     it.apply(change)
   })
 
-  @undone = none
-  follow(Step { change, before: seen.yard })
+  record(:made(step))
 }
 
 // For a change that's refused only if another tab got there first.
@@ -82,15 +78,14 @@ pub fn say_out_of_date() { toasts.show(wording.out_of_date, kind: :warning) }
 
 pub fn undo() {
   seen = @saved.value
-  @undone = @saved.change(it => {
+  undone = @saved.change(it => {
     it.check_seen(seen)
     it.undo()
   }) catch _ {
-    say_out_of_date()
-    none
+    return say_out_of_date()
   }
 
-  if @undone is not none and seen.steps.last() is some(step) { follow(step) }
+  if undone is some(step) { record(:undone(step)) }
 }
 
 pub fn skip() { @saved.change(it => it.skip()) }

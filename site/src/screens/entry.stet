@@ -1,6 +1,7 @@
 // The screen for entering tanks, and the one for lids.
 import icons { Icon }
 import widgets/dialog
+import ../parts/entry_pad { EntryPad }
 import ../parts/pad { Draft }
 import ../parts/piece_form { PieceForm }
 import ../parts/piece_table { PieceTable }
@@ -9,20 +10,11 @@ import ../pieces { Kind, Piece }
 import ../workday
 import ../yard { Change }
 
-// These outlast the screen, so a look at another tab doesn't lose a half-typed piece.
-var drafts = Kind.all.map(_ => Draft {})
-
 pub view Entry(kind: Kind) {
   var changing: Piece? = none
 
   <section class="beside-pad">
-    // allow(old-index): there's one item for each kind, and they never move.
-    <PieceForm
-      kind={kind}
-      draft={edit @drafts[Int(kind)]}
-      color={workday.pad_colors[Int(kind)]}
-      on.pick={workday.pick_color(kind, value)}
-    />
+    <EntryPad kind={kind}/>
     <PieceTable kind={kind} on.change={@changing = value}/>
   </section>
   if @changing is some(piece) {

@@ -375,3 +375,12 @@ test "the pencil refuses a number that's taken, and a renumbered tank comes up b
   press(tab, "Fits")
   expect instruction(tab) == "Put black lid 11 on black tank 7"
 }
+
+test "the pad goes back to blue each time that the sample opens, even over itself" {
+  tab = open_sample()
+  for _ in 0..3 {
+    go_to(tab, "Tanks")
+    for button in ["White", "New yard", "Open the sample yard", "Tanks 16"] { press(tab, button) }
+    expect pad_color(tab) == "Blue"
+  }
+}
