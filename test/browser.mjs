@@ -80,7 +80,7 @@ class Page {
     }, label);
   }
 
-  async markOnOrder(tank) {
+  async putOnOrder(tank) {
     for (const label of ["Tanks", `Change tank ${tank}`, "On order", "Close"]) await this.press(label);
     await this.sees(`Marked tank ${tank} as on order.`);
   }

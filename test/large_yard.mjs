@@ -14,8 +14,8 @@ function saveYard(count) {
 
   const key = Object.keys(localStorage).find((key) => key.endsWith("/yard"));
   const [step] = JSON.parse(localStorage[key]).steps;
-  const marked = { ...yard, stock: { ...stock, on_order: tanks.map((tank) => tank.n) } };
-  localStorage[key] = JSON.stringify({ yard: marked, steps: Array(45).fill({ ...step, before: yard }) });
+  const ordered = { ...yard, stock: { ...stock, on_order: tanks.map((tank) => tank.n) } };
+  localStorage[key] = JSON.stringify({ yard: ordered, steps: Array(45).fill({ ...step, before: yard }) });
 }
 
 await withPage(async (page) => {

@@ -119,7 +119,7 @@ await withPage(async (page) => {
 
     // The words for an order go under the tank's number, so they're tried with the tallest and the widest.
     if (tank === 8 && lid === 8 || tank === 8888 && lid === 8000) {
-      await page.markOnOrder(tank);
+      await page.putOnOrder(tank);
       await page.press("Match");
       found.push(...await inspect(page, [...toMatch, "On order"], { count: 2, width: 160, height: 88 }));
     }

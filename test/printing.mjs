@@ -62,7 +62,7 @@ await withPage(async (page) => {
   await page.send("Emulation.setEmulatedMedia", { media: "screen" });
   await page.press("New yard");
   await page.press("Open the sample yard");
-  await page.markOnOrder(11);
+  await page.putOnOrder(11);
   await page.press("Left over");
   await page.sees("3 tanks need a lid");
   await page.send("Emulation.setEmulatedMedia", { media: "print" });

@@ -90,7 +90,7 @@ fn figure(screen: Screen) -> Text {
     :lids => "{yard.stock.lids.size}"
     :clearance => wording.clearance(yard.stock.clearance)
     :matching => "{yard.suggested.size} to try"
-    :check => "{workday.suspects.size} aside"
+    :check => "{workday.aside_pieces.size} aside"
     :pairs => "{yard.stock.fitted.size} fitted"
     :left_over => leftovers(yard, :tank).size.with_noun("tank", "tanks")
   }

@@ -99,9 +99,9 @@ test "an order takes nothing from the size of the instruction's numbers, or of i
   sizes = screens.map(((width, height)) => large_parts(usual, width, height))
   usual.close()
 
-  marked = open_yard([450.0], [449.0], on_order: [1])
-  expect marked.is_visible("On order")
-  expect screens.map(((width, height)) => large_parts(marked, width, height)) == sizes
+  on_order = open_yard([450.0], [449.0], on_order: [1])
+  expect on_order.is_visible("On order")
+  expect screens.map(((width, height)) => large_parts(on_order, width, height)) == sizes
 }
 
 fn large_parts(tab: BrowserTab, width: Int, height: Int) -> List<(F64, F64)> {

@@ -53,7 +53,7 @@ pub fn rescue(tank: Piece, clearance: Clearance) -> Rescue? {
 
 // The part of the rescue range that's sure to rescue this tank, or one that's just like it. There
 // may be none. A lid that a smaller tank could take may rescue some other tank, if the fits are
-// then more even. If this one is for stock, so may a lid that a tank on order could take.
+// then more even. If this one isn't on order, so may a lid that a tank on order could take.
 pub fn uncontested(yard: Yard, tank: Piece) -> Rescue? {
   stock = yard.stock
   range = try rescue(tank, stock.clearance)

@@ -1,7 +1,7 @@
 // The yard and its recent past. They're saved together, so that Undo still works after a reload.
 import json { Json }
 import ./misses { Miss, count_misses }
-import ./pieces { ChalkNumber, Mark }
+import ./pieces { ChalkNumber, PieceId }
 import ./promises
 import ./stock { Refusal }
 import ./yard { Change, Yard, does_no_harm }
@@ -27,7 +27,7 @@ pub Logbook is Json
 pub fn Logbook.new() -> Logbook { Logbook { yard: Yard() } }
 
 // How many times a piece is written out when the yard is saved. A miss takes about as much room.
-// Marks for being on order are left out, since a tank and its mark together take less than a miss.
+// Orders are left out, since a tank and its order together take less than a miss.
 fn bulk(yard: Yard) -> Int {
   stock = yard.stock
   pairs = stock.fitted.size + stock.rejected.size + yard.suggested.size
@@ -79,7 +79,10 @@ pub fn Logbook.apply(edit self, change: Change) -> ignorable Step {
     @yard.stock.aside_by_hand == promises.by_hand_after(old @yard.stock, change)
   }
 
-  claim if succeeds { promises.marks_rightly(old @yard.stock, change, @yard.stock) }
+  claim if succeeds {
+    promises.orders_rightly(old @yard.stock, change, @yard.stock)
+  }
+
   claim promises.invents_no_answer(old @yard.stock, change, @yard.stock)
   claim promises.keeps_fitted(old @yard.stock, change, @yard.stock)
   claim if succeeds {

@@ -202,7 +202,7 @@ test "a book that has room fits in a browser's storage when it's mostly misses" 
 
   yard = Yard.matched(stock)
   steps = List.filled(50, Step { change: :ship, before: yard })
-  expect stock.suspects().size == 650 and has_room(yard, steps)
+  expect stock.aside_pieces().size == 650 and has_room(yard, steps)
   expect json.encode(Logbook { yard, steps }).size < 4_500_000
 }
 

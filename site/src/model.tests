@@ -31,7 +31,7 @@ pub fn facts_of(stock: Stock) -> Facts {
 
   for (kind, piece) in pieces {
     if stock.is_aside(kind, piece) {
-      is_by_hand = stock.aside_by_hand.has(piece.mark(kind))
+      is_by_hand = stock.aside_by_hand.has(piece.id(kind))
       facts.aside[(kind, piece)] = if is_by_hand { :by_hand } else { :by_misses }
     }
 
@@ -58,7 +58,7 @@ pub fn Facts.after(self, change: Change, offered: [Pair]) -> Facts? {
       next.misses[(kind, piece)] = []
     }
     :remove(kind, piece) => {
-      if not @is_loose(kind, piece) { return none }
+      if not @is_unfitted(kind, piece) { return none }
       next.pieces.swap_remove((kind, piece))
       next.aside.swap_remove((kind, piece))
       next.misses.swap_remove((kind, piece))
@@ -107,7 +107,7 @@ pub fn Facts.after(self, change: Change, offered: [Pair]) -> Facts? {
     }
     :take_apart(pair) => if not next.fitted.swap_remove(pair) { return none }
     :set_aside(kind, piece) => {
-      if not @is_loose(kind, piece) or @aside.has((kind, piece)) { return none }
+      if not @is_unfitted(kind, piece) or @aside.has((kind, piece)) { return none }
       next.aside[(kind, piece)] = :by_hand
     }
     :same_size(kind, piece) => {
@@ -147,7 +147,7 @@ fn Facts.rename_partner(edit self, kind: Kind, was: Piece, now: Partner) {
   }
 }
 
-fn Facts.is_loose(self, kind: Kind, piece: Piece) -> Bool {
+fn Facts.is_unfitted(self, kind: Kind, piece: Piece) -> Bool {
   for pair in @fitted {
     if piece == (if kind == :tank { pair.tank } else { pair.lid }) { return false }
   }
@@ -163,7 +163,7 @@ pub fn Facts.open_pairs(self) -> List<Pair> {
       if kind != :tank or other_kind != :lid or tank.color != lid.color { continue }
       if @rejected.has(Pair { tank, lid }) { continue }
       if @aside.has((:tank, tank)) or @aside.has((:lid, lid)) { continue }
-      if not @is_loose(:tank, tank) or not @is_loose(:lid, lid) { continue }
+      if not @is_unfitted(:tank, tank) or not @is_unfitted(:lid, lid) { continue }
       if @clearance.tightest <= tank.size - lid.size <= @clearance.loosest {
         pairs.push(Pair { tank, lid })
       }

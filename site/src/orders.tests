@@ -23,7 +23,7 @@ fn cards(tab: BrowserTab) -> List<Text> {
   tab.texts(css(".tanks h2, .tanks .order-tag"))
 }
 
-test "a tank on order takes a stock tank's lid, until one Undo, even after a reload" {
+test "a tank on order takes another tank's lid, until one Undo, even after a reload" {
   tab = open_sample()
   toggle_order(tab, 15)
   expect news(tab) == "Marked tank 15 as on order. Tank 3 is now left over."
@@ -44,7 +44,7 @@ test "a tank on order that no lid suits changes no pairing, and its card comes f
   expect cards(tab) == ["Tank 11", "On order", "Tank 6", "Tank 15"]
 }
 
-test "the cards of tanks on order go by number, whichever was marked first" {
+test "the cards of tanks on order go by number, whichever order came first" {
   tab = open_yard([450.0, 460.0, 470.0, 480.0], [], on_order: [4, 2])
   expect cards(tab) == ["Tank 2", "On order", "Tank 4", "On order", "Tank 1", "Tank 3"]
 }
@@ -68,7 +68,7 @@ test "a tank on order waits its turn among the instructions" {
   expect told(tab) == "Put black lid 12 on black tank 2 On order"
 }
 
-test "the mark stays through a correction, and goes when the tank is removed" {
+test "an order stays through a correction, and goes when the tank is removed" {
   tab = open_short_yard()
   toggle_order(tab, 3)
   press(tab, "Change tank 3")
@@ -83,7 +83,7 @@ test "the mark stays through a correction, and goes when the tank is removed" {
   expect told(tab) == "Put black lid 11 on black tank 1"
 }
 
-test "the mark stays when a pair is fitted and taken apart, and goes when it's shipped" {
+test "an order stays when a pair is fitted and taken apart, and goes when it's shipped" {
   tab = open_short_yard()
   toggle_order(tab, 3)
   for button in ["Match 1 to try", "Fits", "Pairs 1 fitted", "Take apart tank 3"] {
@@ -104,7 +104,7 @@ test "the mark stays when a pair is fitted and taken apart, and goes when it's s
   expect told(tab) == "Put black lid 12 on black tank 1"
 }
 
-test "a tank that's fitted or aside can be marked, and stays as it is" {
+test "a tank that's fitted or aside can be put on order, and stays as it is" {
   tab = open_short_yard()
   for button in ["Set tank aside", "Fits"] { press(tab, button) }
   for tank in 1..=3 { toggle_order(tab, tank) }
@@ -115,7 +115,7 @@ test "a tank that's fitted or aside can be marked, and stays as it is" {
   ]
 }
 
-test "the pencil shows the mark, and changing it keeps a half-typed correction" {
+test "the pencil shows the order, and changing it keeps a half-typed correction" {
   tab = open_short_yard()
   go_to(tab, "Tanks")
   press(tab, "Change tank 3")
@@ -129,7 +129,7 @@ test "the pencil shows the mark, and changing it keeps a half-typed correction" 
   expect rows(tab)[0] == "30 Black On order 451.0 Lid 11"
 }
 
-test "a lid can't be marked, and doesn't show the mark of a tank with its number" {
+test "a lid can't be on order, and doesn't show the order of a tank with its number" {
   tab = open_yard([450.0], [], on_order: [1])
   go_to(tab, "Lids")
   enter(tab, "1", "449")

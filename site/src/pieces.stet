@@ -28,7 +28,7 @@ pub data Piece { number: ChalkNumber, color: Color, size: Diameter }
 pub data Pair { tank: Piece, lid: Piece }
 
 // A piece, by its kind and its number.
-pub data Mark { kind: Kind, number: ChalkNumber }
+pub data PieceId { kind: Kind, number: ChalkNumber }
 
 // The gaps that are allowed, with both ends included.
 pub data Clearance { tightest: Gap, loosest: Gap } where tightest <= loosest
@@ -40,7 +40,7 @@ pub Piece is Json {
   size as "s"
 }
 
-pub Mark is Json {
+pub PieceId is Json {
   kind as "k"
   number as "n"
 }
@@ -62,11 +62,11 @@ pub fn Pair.piece(self, kind: Kind) -> Piece {
   }
 }
 
-pub fn Piece.mark(self, kind: Kind) -> Mark { Mark { kind, number: @number } }
-pub fn Pair.mark(self, kind: Kind) -> Mark { @piece(kind).mark(kind) }
+pub fn Piece.id(self, kind: Kind) -> PieceId { PieceId { kind, number: @number } }
+pub fn Pair.id(self, kind: Kind) -> PieceId { @piece(kind).id(kind) }
 
-pub fn Mark.renumbered(self, was: Mark, number: ChalkNumber) -> Mark {
-  if self == was { Mark { ..self, number } } else { self }
+pub fn PieceId.renumbered(self, was: PieceId, number: ChalkNumber) -> PieceId {
+  if self == was { PieceId { ..self, number } } else { self }
 }
 
 pub fn Pair.corrected(self, kind: Kind, was: Piece, now: Piece) -> Pair {

@@ -1,5 +1,5 @@
 // The search proposes a plan, and the proved checks here decide whether it's used.
-import ./pieces { ChalkNumber, Mark, Pair, Piece, share_nothing }
+import ./pieces { ChalkNumber, Pair, Piece, PieceId, share_nothing }
 import ./promises
 import ./search
 import ./stock { Stock }
@@ -92,7 +92,7 @@ fn is_shown_largest(allowed: [Pair], plan: [Pair]) -> Bool {
   }
 
   scarce = scarce_pieces(allowed, plan)
-  if not allowed.all(pair => scarce.has(mark_for(pair, scarce))) { return false }
+  if not allowed.all(pair => scarce.has(scarce_side(pair, scarce))) { return false }
 
   prove every other: List<Pair> {
     if share_nothing(other) and every pair in other { allowed.has(pair) } {
@@ -122,11 +122,11 @@ fn all_pairs(tanks: [Piece], lids: [Piece]) -> List<Pair> {
 
 // Picks one piece from each of the plan's pairs. If no plan is larger, then every allowed pair has
 // one of these pieces in it, which is König's theorem.
-fn scarce_pieces(allowed: [Pair], plan: [Pair]) -> List<Mark> {
+fn scarce_pieces(allowed: [Pair], plan: [Pair]) -> List<PieceId> {
   claim result.size == plan.size
 
   wanted = lids_in_demand(allowed, plan)
-  plan.map(pair => pair.mark(if wanted.has(pair.lid.number) { :lid } else { :tank }))
+  plan.map(pair => pair.id(if wanted.has(pair.lid.number) { :lid } else { :tank }))
 }
 
 // The lids that a leftover tank could take, and those that their tanks could then take, and so on.
@@ -145,13 +145,13 @@ fn lids_in_demand(allowed: [Pair], plan: [Pair]) -> Set<ChalkNumber> {
 }
 
 // The pair's tank if that's scarce, and otherwise its lid.
-fn mark_for(pair: Pair, scarce: [Mark]) -> Mark {
-  pair.mark(if scarce.has(pair.mark(:tank)) { :tank } else { :lid })
+fn scarce_side(pair: Pair, scarce: [PieceId]) -> PieceId {
+  pair.id(if scarce.has(pair.id(:tank)) { :tank } else { :lid })
 }
 
-proof fn each_takes_a_scarce_piece(pairs: [Pair], scarce: [Mark]) {
-  require share_nothing(pairs) and every pair in pairs { scarce.has(mark_for(pair, scarce)) }
+proof fn each_takes_a_scarce_piece(pairs: [Pair], scarce: [PieceId]) {
+  require share_nothing(pairs) and every pair in pairs { scarce.has(scarce_side(pair, scarce)) }
   claim pairs.size <= scarce.size
 
-  pigeonhole(pairs, pair => mark_for(pair, scarce), scarce)
+  pigeonhole(pairs, pair => scarce_side(pair, scarce), scarce)
 }

@@ -1,7 +1,7 @@
 // What a change has to do to the yard. `Yard.apply` claims these, and so does `Logbook.apply`,
 // which is what the page calls. None of them calls the code that makes the change.
 import ./misses { Miss }
-import ./pieces { Kind, Mark, Pair, Piece }
+import ./pieces { Kind, Pair, Piece, PieceId }
 import ./plan { is_plan }
 import ./sample { sample_stock }
 import ./stock { Stock }
@@ -14,12 +14,12 @@ pub spec fn is_acceptable(yard: Yard, change: Change) -> Bool {
   stock = yard.stock
   match change {
     :add(kind, piece) => every other in listed(stock, kind) { other.number != piece.number }
-    :correct(kind, was, now) => is_loose(stock, kind, was)
+    :correct(kind, was, now) => is_unfitted(stock, kind, was)
       and every other in listed(stock, kind) { other == was or other.number != now.number }
-    :remove(kind, piece) => is_loose(stock, kind, piece)
+    :remove(kind, piece) => is_unfitted(stock, kind, piece)
     :confirm(pair) | :reject(pair) => yard.suggested.has(pair)
     :take_apart(pair) => stock.fitted.has(pair)
-    :set_aside(kind, piece) => is_loose(stock, kind, piece) and not is_aside(stock, kind, piece)
+    :set_aside(kind, piece) => is_unfitted(stock, kind, piece) and not is_aside(stock, kind, piece)
     :same_size(kind, piece) => listed(stock, kind).has(piece) and is_aside(stock, kind, piece)
     :set_on_order(tank, asked) => stock.tanks.has(tank) and stock.on_order.has(tank.number) != asked
     :set_clearance(_) | :ship | :clear | :load_sample => true
@@ -47,7 +47,7 @@ spec fn is_listed_after(before: Stock, change: Change, kind: Kind, piece: Piece)
     :correct(its_kind, was, now) if its_kind == kind =>
       (was_listed and piece != was) or piece == now
     :remove(its_kind, removed) if its_kind == kind => was_listed and piece != removed
-    :ship => is_loose(before, kind, piece)
+    :ship => is_unfitted(before, kind, piece)
     :clear => false
     else => was_listed
   }
@@ -111,21 +111,21 @@ spec fn is_freed(stock: Stock, kind: Kind, piece: Piece, its_kind: Kind, at_faul
 }
 
 // All the pieces that are aside by his own hand after a change.
-pub spec fn by_hand_after(before: Stock, change: Change) -> [Mark] {
-  marks = before.aside_by_hand
+pub spec fn by_hand_after(before: Stock, change: Change) -> [PieceId] {
+  ids = before.aside_by_hand
   match change {
-    :set_aside(kind, piece) => marks + [Mark { kind, number: piece.number }]
-    :correct(kind, was, now) if now.size == was.size => marks.map(mark => {
-      if mark == Mark { kind, number: was.number } {
-        Mark { kind, number: now.number }
+    :set_aside(kind, piece) => ids + [PieceId { kind, number: piece.number }]
+    :correct(kind, was, now) if now.size == was.size => ids.map(id => {
+      if id == PieceId { kind, number: was.number } {
+        PieceId { kind, number: now.number }
       } else {
-        mark
+        id
       }
     })
     :correct(kind, piece, _) | :remove(kind, piece) | :same_size(kind, piece) =>
-      marks.filter(mark => mark != Mark { kind, number: piece.number })
+      ids.filter(id => id != PieceId { kind, number: piece.number })
     :clear | :load_sample => []
-    else => marks
+    else => ids
   }
 }
 
@@ -134,15 +134,15 @@ pub spec fn misses_after(before: Stock, change: Change) -> [Miss] {
   misses = before.misses
   match change {
     :reject(pair) => misses + [
-      Miss { piece: Mark { kind: :tank, number: pair.tank.number }, partner: pair.lid.number },
-      Miss { piece: Mark { kind: :lid, number: pair.lid.number }, partner: pair.tank.number },
+      Miss { piece: PieceId { kind: :tank, number: pair.tank.number }, partner: pair.lid.number },
+      Miss { piece: PieceId { kind: :lid, number: pair.lid.number }, partner: pair.tank.number },
     ]
     :confirm(pair) => without_its_own(without_its_own(misses, :tank, pair.tank), :lid, pair.lid)
     :same_size(kind, piece) => without_its_own(misses, kind, piece)
     :correct(kind, was, now) if now.size == was.size => misses.map(miss => Miss {
       ..miss,
       piece: if is_its_own(miss, kind, was) {
-        Mark { kind, number: now.number }
+        PieceId { kind, number: now.number }
       } else {
         miss.piece
       },
@@ -168,15 +168,15 @@ spec fn without_its_own(misses: [Miss], kind: Kind, piece: Piece) -> [Miss] {
 }
 
 spec fn is_its_own(miss: Miss, kind: Kind, piece: Piece) -> Bool {
-  miss.piece == Mark { kind, number: piece.number }
+  miss.piece == PieceId { kind, number: piece.number }
 }
 
 spec fn is_with(miss: Miss, kind: Kind, piece: Piece) -> Bool {
   miss.piece.kind != kind and miss.partner == piece.number and not miss.has_shipped
 }
 
-// A tank gains or loses its mark for being on order just as it should.
-pub spec fn marks_rightly(before: Stock, change: Change, after: Stock) -> Bool {
+// A tank goes on order, or comes off it, just as it should.
+pub spec fn orders_rightly(before: Stock, change: Change, after: Stock) -> Bool {
   every tank in after.tanks {
     after.on_order.has(tank.number) == is_on_order_after(before, change, tank)
   }
@@ -184,7 +184,7 @@ pub spec fn marks_rightly(before: Stock, change: Change, after: Stock) -> Bool {
 
 spec fn is_on_order_after(before: Stock, change: Change, tank: Piece) -> Bool {
   match change {
-    :set_on_order(marked, asked) if marked == tank => asked
+    :set_on_order(named, asked) if named == tank => asked
     :add(:tank, added) if added == tank => false
     :correct(:tank, was, now) if now == tank => before.on_order.has(was.number)
     :clear | :load_sample => false
@@ -248,19 +248,19 @@ spec fn listed(stock: Stock, kind: Kind) -> [Piece] {
 }
 
 // Whether the piece is in the yard, and isn't in a fitted pair.
-spec fn is_loose(stock: Stock, kind: Kind, piece: Piece) -> Bool {
+spec fn is_unfitted(stock: Stock, kind: Kind, piece: Piece) -> Bool {
   listed(stock, kind).has(piece) and every pair in stock.fitted {
     piece != (if kind == :tank { pair.tank } else { pair.lid })
   }
 }
 
 pub spec fn is_aside(stock: Stock, kind: Kind, piece: Piece) -> Bool {
-  mark = Mark { kind, number: piece.number }
-  is_aside_by_hand(stock, kind, piece) or stock.misses.count(miss => miss.piece == mark) >= 2
+  id = PieceId { kind, number: piece.number }
+  is_aside_by_hand(stock, kind, piece) or stock.misses.count(miss => miss.piece == id) >= 2
 }
 
 spec fn is_aside_by_hand(stock: Stock, kind: Kind, piece: Piece) -> Bool {
-  stock.aside_by_hand.has(Mark { kind, number: piece.number })
+  stock.aside_by_hand.has(PieceId { kind, number: piece.number })
 }
 
 spec fn has_a_fitted_piece(stock: Stock, pair: Pair) -> Bool {

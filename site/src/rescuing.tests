@@ -90,7 +90,7 @@ test "a rescue lid may free a lid for another leftover tank, if the fits are the
   expect numbers(yard.suggested) == [(2, 2), (3, 1)]
 }
 
-test "a lid that suits a tank on order may rescue a stock tank that it doesn't suit" {
+test "a lid that suits a tank on order may rescue one that isn't, and that it doesn't suit" {
   var yard = Yard.matched(stock_of([450.0, 450.5, 451.0], [449.0]))
   yard.apply(:set_on_order(black(3, 451.0), true))
   expect uncontested(yard, black(2, 450.5)) is none

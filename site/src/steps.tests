@@ -65,7 +65,7 @@ pub fn rows(tab: BrowserTab) -> List<Text> {
     .map(cells => Text(cells.join(" ").trim()))
 }
 
-// Puts a tank's mark for being on order on, or takes it off.
+// Puts a tank on order, or takes it off.
 pub fn toggle_order(tab: BrowserTab, tank: Int) {
   go_to(tab, "Tanks")
   for button in ["Change tank {tank}", "On order", "Close"] { press(tab, button) }

@@ -1,13 +1,14 @@
 // The facts that the yard hand has given: what he measured, what he allows, and what he has tried.
 import json { Json }
 import ./misses { Miss, count_misses, misses_to_go_aside, renumbering_keeps_counts }
-import ./pieces { ChalkNumber, Clearance, Kind, Mark, Pair, Piece, share_nothing, usual_clearance }
+import ./pieces {
+  ChalkNumber, Clearance, Kind, PieceId, Pair, Piece, share_nothing, usual_clearance,
+}
 import ./promises
 
 pub type Refusal = number_taken | is_fitted | out_of_date
 
-// A piece that's aside.
-pub data Suspect { kind: Kind, piece: Piece }
+pub data AsidePiece { kind: Kind, piece: Piece }
 
 pub type Stock {
   pub readonly tanks: List<Piece> = [],
@@ -16,7 +17,7 @@ pub type Stock {
   pub readonly fitted: List<Pair> = [],
   pub readonly rejected: List<Pair> = [],
   pub readonly misses: List<Miss> = [],
-  pub readonly aside_by_hand: List<Mark> = [],
+  pub readonly aside_by_hand: List<PieceId> = [],
   pub readonly on_order: List<ChalkNumber> = [],
 }
   claim have_own_numbers(@tanks) and have_own_numbers(@lids)
@@ -27,14 +28,14 @@ pub type Stock {
   // Only a piece that's in the yard, and isn't fitted, can have a miss or be aside.
   // allow(slow-guard): there are at most two misses for each piece.
   claim every miss in @misses { is_unfitted(miss.piece, @tanks, @lids, @fitted) }
-    and every mark in @aside_by_hand { is_unfitted(mark, @tanks, @lids, @fitted) }
+    and every id in @aside_by_hand { is_unfitted(id, @tanks, @lids, @fitted) }
   // Once a piece is aside, it gets no more misses, and isn't set aside again.
   // allow(slow-guard): there are at most two misses for each piece.
   claim every miss in @misses {
     count_misses(@misses, miss.piece) <= if @aside_by_hand.has(miss.piece) { 1 } else { 2 }
-  } and every mark in @aside_by_hand { @aside_by_hand.count(other => other == mark) == 1 }
-  // Only a tank that's in the yard can be on order, so a new one never inherits the mark.
-  // allow(slow-guard): each tank is marked by hand, so there are a few hundred at most.
+  } and every id in @aside_by_hand { @aside_by_hand.count(other => other == id) == 1 }
+  // Only a tank that's in the yard can be on order, so a new one never inherits an order.
+  // allow(slow-guard): each tank is put on order by hand, so there are a few hundred at most.
   claim every number in @on_order { @tanks.any(tank => tank.number == number) }
 
 pub Stock is Json
@@ -46,10 +47,9 @@ fn have_own_numbers(pieces: [Piece]) -> Bool {
   }
 }
 
-fn is_unfitted(mark: Mark, tanks: [Piece], lids: [Piece], fitted: [Pair]) -> Bool {
-  pieces = if mark.kind == :tank { tanks } else { lids }
-  pieces.any(piece => piece.number == mark.number)
-    and fitted.all(pair => pair.mark(mark.kind) != mark)
+fn is_unfitted(id: PieceId, tanks: [Piece], lids: [Piece], fitted: [Pair]) -> Bool {
+  pieces = if id.kind == :tank { tanks } else { lids }
+  pieces.any(piece => piece.number == id.number) and fitted.all(pair => pair.id(id.kind) != id)
 }
 
 pub fn Stock.new(clearance: Clearance = usual_clearance) -> Stock { Stock { clearance } }
@@ -72,32 +72,31 @@ pub fn Stock.is_fitted(self, kind: Kind, piece: Piece) -> Bool {
 pub fn Stock.is_on_order(self, tank: Piece) -> Bool { @on_order.has(tank.number) }
 
 pub fn Stock.misses_of(self, kind: Kind, piece: Piece) -> List<Miss> {
-  @misses.filter(miss => miss.piece == piece.mark(kind))
+  @misses.filter(miss => miss.piece == piece.id(kind))
 }
 
 pub fn Stock.is_aside(self, kind: Kind, piece: Piece) -> Bool {
   claim result == promises.is_aside(self, kind, piece)
 
-  mark = piece.mark(kind)
-  @aside_by_hand.has(mark) or count_misses(@misses, mark) >= misses_to_go_aside
+  id = piece.id(kind)
+  @aside_by_hand.has(id) or count_misses(@misses, id) >= misses_to_go_aside
 }
 
 // The tanks that are aside and then the lids, by number.
-pub fn Stock.suspects(self) -> List<Suspect> {
-  claim every suspect: Suspect {
-    result.has(suspect)
-      == (@pieces(suspect.kind).has(suspect.piece)
-        and promises.is_aside(self, suspect.kind, suspect.piece))
+pub fn Stock.aside_pieces(self) -> List<AsidePiece> {
+  claim every aside: AsidePiece {
+    result.has(aside)
+      == (@pieces(aside.kind).has(aside.piece) and promises.is_aside(self, aside.kind, aside.piece))
   }
 
-  @suspects_of(:tank) + @suspects_of(:lid)
+  @aside_of(:tank) + @aside_of(:lid)
 }
 
-pub fn Stock.suspects_of(self, kind: Kind) -> List<Suspect> {
+pub fn Stock.aside_of(self, kind: Kind) -> List<AsidePiece> {
   @pieces(kind)
     .filter(piece => @is_aside(kind, piece))
     .sorted_by(piece => piece.number)
-    .map(piece => Suspect { kind, piece })
+    .map(piece => AsidePiece { kind, piece })
 }
 
 // The pieces that are to be matched.
@@ -135,8 +134,8 @@ pub fn Stock.remove(edit self, kind: Kind, piece: Piece) {
     @aside_by_hand == promises.by_hand_after(old self, :remove(kind, piece))
   }
 
-  @check_loose(kind, piece)
-  @acquit_with_partners(piece.mark(kind))
+  @ensure_unfitted(kind, piece)
+  @forget_fault(piece.id(kind))
   match kind {
     :tank => {
       @tanks.retain(tank => tank != piece)
@@ -166,8 +165,8 @@ pub fn Stock.correct(edit self, kind: Kind, was: Piece, now: Piece) {
   }
 
   if now.number != was.number and @has_number(kind, now.number) { fail Refusal.number_taken }
-  @check_loose(kind, was)
-  if now.size != was.size { @acquit_with_partners(was.mark(kind)) }
+  @ensure_unfitted(kind, was)
+  if now.size != was.size { @forget_fault(was.id(kind)) }
   corrected = @pieces(kind).map(piece => if piece.number == was.number { now } else { piece })
   match kind {
     :tank => {
@@ -178,12 +177,12 @@ pub fn Stock.correct(edit self, kind: Kind, was: Piece, now: Piece) {
   }
 
   @rejected = @rejected.map(pair => pair.corrected(kind, was, now))
-  proof renumbering_keeps_counts(@misses, was.mark(kind), now.number)
-  @misses = @misses.map(miss => miss.renumbered(was.mark(kind), now.number))
-  @aside_by_hand = @aside_by_hand.map(mark => mark.renumbered(was.mark(kind), now.number))
+  proof renumbering_keeps_counts(@misses, was.id(kind), now.number)
+  @misses = @misses.map(miss => miss.renumbered(was.id(kind), now.number))
+  @aside_by_hand = @aside_by_hand.map(id => id.renumbered(was.id(kind), now.number))
 }
 
-// Even a tank that's fitted or aside can be marked.
+// Even a tank that's fitted or aside can be put on order.
 pub fn Stock.set_on_order(edit self, tank: Piece, is_on_order: Bool) {
   if not @tanks.has(tank) or @is_on_order(tank) == is_on_order { fail Refusal.out_of_date }
   if is_on_order {
@@ -194,9 +193,9 @@ pub fn Stock.set_on_order(edit self, tank: Piece, is_on_order: Bool) {
 }
 
 pub fn Stock.set_aside(edit self, kind: Kind, piece: Piece) {
-  @check_loose(kind, piece)
+  @ensure_unfitted(kind, piece)
   if @is_aside(kind, piece) { fail Refusal.out_of_date }
-  @aside_by_hand.push(piece.mark(kind))
+  @aside_by_hand.push(piece.id(kind))
 }
 
 pub fn Stock.bring_back(edit self, kind: Kind, piece: Piece) {
@@ -209,22 +208,21 @@ pub fn Stock.bring_back(edit self, kind: Kind, piece: Piece) {
   }
 
   if not @pieces(kind).has(piece) or not @is_aside(kind, piece) { fail Refusal.out_of_date }
-  @acquit(piece.mark(kind))
+  @forget_misses_and_aside(piece.id(kind))
 }
 
-// Nothing is held against this piece any more.
-fn Stock.acquit(edit self, piece: Mark) {
+fn Stock.forget_misses_and_aside(edit self, piece: PieceId) {
   @misses.retain(miss => miss.piece != piece)
-  @aside_by_hand.retain(mark => mark != piece)
+  @aside_by_hand.retain(id => id != piece)
 }
 
-// The fault was this piece's, and has been dealt with, so its partners are cleared too.
-fn Stock.acquit_with_partners(edit self, piece: Mark) {
-  @acquit(piece)
+// The fault was this piece's, and has been dealt with, so its partners' misses with it go too.
+fn Stock.forget_fault(edit self, piece: PieceId) {
+  @forget_misses_and_aside(piece)
   @misses.retain(miss => not miss.is_with(piece))
 }
 
-fn Stock.check_loose(self, kind: Kind, piece: Piece) {
+fn Stock.ensure_unfitted(self, kind: Kind, piece: Piece) {
   if not @pieces(kind).has(piece) { fail Refusal.out_of_date }
   if @is_fitted(kind, piece) { fail Refusal.is_fitted }
 }
@@ -236,8 +234,8 @@ pub fn Stock.confirm(edit self, pair: Pair) {
   claim @misses == promises.misses_after(old self, :confirm(pair))
   claim @aside_by_hand == promises.by_hand_after(old self, :confirm(pair))
 
-  @acquit(pair.mark(:tank))
-  @acquit(pair.mark(:lid))
+  @forget_misses_and_aside(pair.id(:tank))
+  @forget_misses_and_aside(pair.id(:lid))
   @fitted.push(pair)
 }
 
@@ -245,8 +243,8 @@ pub fn Stock.reject(edit self, pair: Pair) {
   proved require @allows(pair)
 
   @rejected.push(pair)
-  @misses.push(Miss { piece: pair.mark(:tank), partner: pair.lid.number })
-  @misses.push(Miss { piece: pair.mark(:lid), partner: pair.tank.number })
+  @misses.push(Miss { piece: pair.id(:tank), partner: pair.lid.number })
+  @misses.push(Miss { piece: pair.id(:lid), partner: pair.tank.number })
 }
 
 pub fn Stock.take_apart(edit self, pair: Pair) {

@@ -47,9 +47,9 @@ test "shipping takes the fitted pairs, and keeps the rest with their rejections 
   stock.confirm(first)
   stock.ship()
   misses: List<Miss> = [
-    Miss { piece: second.mark(:tank), partner: 2 },
-    Miss { piece: second.mark(:lid), partner: 2 },
-    Miss { piece: second.mark(:lid), partner: 1, has_shipped: true },
+    Miss { piece: second.id(:tank), partner: 2 },
+    Miss { piece: second.id(:lid), partner: 2 },
+    Miss { piece: second.id(:lid), partner: 1, has_shipped: true },
   ]
 
   expect stock == Stock { tanks: [second.tank], lids: [second.lid], rejected: [second], misses }
@@ -115,7 +115,7 @@ test "a partner that he set aside by hand loses its miss, and stays aside" {
   expect stock.misses.is_empty() and stock.is_aside(:tank, first.tank)
 }
 
-test "a tank's mark follows it through a correction, going aside and being fitted" {
+test "a tank's order follows it through a correction, going aside and being fitted" {
   var stock = two_of_each()
   stock.set_on_order(first.tank, true)
   stock.correct(:tank, first.tank, green(7, 450.5))
@@ -130,7 +130,7 @@ test "a tank's mark follows it through a correction, going aside and being fitte
   expect stock.on_order == [7]
 }
 
-test "a mark goes with a tank that's removed or shipped, and not with a lid of its number" {
+test "an order goes with a tank that's removed or shipped, and not with a lid of its number" {
   var stock = two_of_each()
   for pair in [first, second] { stock.set_on_order(pair.tank, true) }
   stock.correct(:lid, second.lid, black(7, 448.5))
@@ -145,7 +145,7 @@ test "a mark goes with a tank that's removed or shipped, and not with a lid of i
   expect stock.on_order.is_empty()
 }
 
-test "a tank that's fitted or aside can be marked, but not twice, and one that's gone can't" {
+test "a tank that's fitted or aside can be put on order, but not twice, and one that's gone can't" {
   var stock = two_of_each()
   stock.confirm(first)
   stock.set_aside(:tank, second.tank)

@@ -43,7 +43,7 @@ test "a mistake names the field that it's in" {
   expect read_piece(Typed { first: "1", second }, :black) fails Mistake { field: :second, .. }
 }
 
-test "a size with a thousands mark isn't read as a thousandth of itself" {
+test "a size with a thousands separator isn't read as a thousandth of itself" {
   second = each("1,200", "1.200")
   expect read_piece(Typed { first: "1", second }, :black) fails Mistake { field: :second, .. }
 }

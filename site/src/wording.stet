@@ -2,7 +2,7 @@
 import ./leftovers { Rescue, leftovers, nearest_spare }
 import ./logbook { Step }
 import ./pieces { Clearance, Kind, Pair, Piece }
-import ./stock { Stock, Suspect }
+import ./stock { AsidePiece, Stock }
 import ./yard { Change, Yard }
 
 pub const out_of_date = "The yard was changed in another tab. Please look again."
@@ -74,9 +74,9 @@ pub fn partner(yard: Yard, kind: Kind, piece: Piece) -> Text {
 
 pub fn aside_count(count: Int) -> Text { "{count.with_noun("piece is", "pieces are")} set aside" }
 
-pub fn missed_with(stock: Stock, suspect: Suspect) -> Text? {
-  kind = suspect.kind.other()
-  partners = stock.misses_of(suspect.kind, suspect.piece)
+pub fn missed_with(stock: Stock, aside: AsidePiece) -> Text? {
+  kind = aside.kind.other()
+  partners = stock.misses_of(aside.kind, aside.piece)
     .map(miss => if miss.has_shipped { "{miss.partner} (shipped)" } else { "{miss.partner}" })
   if partners.is_empty() { return none }
   "Didn't fit {if partners.size == 1 { kind.name } else { kind.plural }} {partners.join(" and ")}."

@@ -35,7 +35,7 @@ pub var latest_turn = Turn.loaded
 pub var turn_count = 0
 
 pub live yard = @saved.value.yard
-pub live suspects = @yard.stock.suspects()
+pub live aside_pieces = @yard.stock.aside_pieces()
 pub live is_unsaved = @saved.has_failed
 pub live last_step: Step? = @saved.value.steps.last()
 pub live can_undo = @last_step is not none

@@ -1,10 +1,10 @@
 // The stock together with its suggested pairs. Every change to either goes through `Yard.apply`.
 import json { Json }
-import ./pieces { ChalkNumber, Clearance, Kind, Mark, Pair, Piece }
+import ./pieces { ChalkNumber, Clearance, Kind, Pair, Piece, PieceId }
 import ./plan { best_plan, is_plan }
 import ./promises
 import ./sample { sample_stock }
-import ./stock { Refusal, Stock, Suspect }
+import ./stock { AsidePiece, Refusal, Stock }
 
 pub type Change =
   | add(Kind, Piece)
@@ -29,7 +29,7 @@ pub type Yard {
   place: ChalkNumber = 0,
 
   // The piece that he has skipped to on Check.
-  check_place: Mark? = none,
+  check_place: PieceId? = none,
 }
   claim is_plan(@stock, @suggested)
   claim every method except [apply] { @stock == old @stock and @suggested == old @suggested }
@@ -64,7 +64,7 @@ pub proof fn does_no_harm(yard: Yard) {
 
   // A piece that's waiting on Check is in no pair, and nor is one with two misses.
   claim every pair in promised {
-    every suspect in yard.stock.suspects() { pair.piece(suspect.kind) != suspect.piece }
+    every aside in yard.stock.aside_pieces() { pair.piece(aside.kind) != aside.piece }
   }
 
   claim every i, a in yard.stock.misses {
@@ -76,8 +76,8 @@ pub proof fn does_no_harm(yard: Yard) {
   }
 }
 
-// A customer's tank is never left over while a lid that would do for it goes to a stock tank.
-pub proof fn no_customer_waits_for_stock(yard: Yard, tank: Piece, taken: Pair) {
+// A tank on order is never left over while a lid that would do for it goes to one that isn't.
+pub proof fn orders_get_lids_first(yard: Yard, tank: Piece, taken: Pair) {
   require promises.serves_most_orders(yard)
   require yard.stock.on_order.has(tank.number)
     and every pair in yard.suggested { pair.tank != tank }
@@ -112,7 +112,7 @@ pub fn Yard.apply(edit self, change: Change) {
     @stock.aside_by_hand == promises.by_hand_after(old @stock, change)
   }
 
-  claim if succeeds { promises.marks_rightly(old @stock, change, @stock) }
+  claim if succeeds { promises.orders_rightly(old @stock, change, @stock) }
   claim promises.invents_no_answer(old @stock, change, @stock)
   claim promises.keeps_fitted(old @stock, change, @stock)
   claim if succeeds { promises.keeps_rejections(old @stock, change, @stock) }
@@ -146,7 +146,12 @@ pub fn Yard.apply(edit self, change: Change) {
   prove promises.is_acceptable(self, change)
 
   // Check starts from the top whenever it gets another piece.
-  check_place = if stock.suspects().size > @stock.suspects().size { none } else { @check_place }
+  check_place = if stock.aside_pieces().size > @stock.aside_pieces().size {
+    none
+  } else {
+    @check_place
+  }
+
   self = Yard {
     suggested: best_plan(stock, carried_over(@suggested, change)),
     stock,
@@ -190,23 +195,23 @@ fn Yard.position(self) -> Size {
 }
 
 // The piece to measure now. After the last, it goes round to any that were skipped.
-pub fn Yard.to_check(self) -> Suspect? {
-  claim (result is none) == @stock.suspects().is_empty()
-  claim if result is some(suspect) { @stock.suspects().has(suspect) }
+pub fn Yard.to_check(self) -> AsidePiece? {
+  claim (result is none) == @stock.aside_pieces().is_empty()
+  claim if result is some(aside) { @stock.aside_pieces().has(aside) }
 
-  suspects = @stock.suspects()
-  suspects.get(@check_position(suspects))
+  aside_pieces = @stock.aside_pieces()
+  aside_pieces.get(@check_position(aside_pieces))
 }
 
 pub fn Yard.skip_check(edit self) {
-  suspects = @stock.suspects()
-  if suspects.is_empty() { return }
-  next = suspects[(@check_position(suspects) + 1) % suspects.size]
-  @check_place = next.piece.mark(next.kind)
+  aside_pieces = @stock.aside_pieces()
+  if aside_pieces.is_empty() { return }
+  next = aside_pieces[(@check_position(aside_pieces) + 1) % aside_pieces.size]
+  @check_place = next.piece.id(next.kind)
 }
 
-fn Yard.check_position(self, suspects: [Suspect]) -> Size {
+fn Yard.check_position(self, aside_pieces: [AsidePiece]) -> Size {
   place = @check_place else return 0
-  suspects.find_where(it => (Int(it.kind), it.piece.number) >= (Int(place.kind), place.number))
+  aside_pieces.find_where(it => (Int(it.kind), it.piece.number) >= (Int(place.kind), place.number))
     else 0
 }

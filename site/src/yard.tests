@@ -66,8 +66,8 @@ test "the rest are rematched without a piece that's aside, and with it once it's
 }
 
 fn Yard.checking(self) -> Text {
-  suspect = @to_check() else return "nothing"
-  "{suspect.kind.name} {suspect.piece.number}"
+  aside = @to_check() else return "nothing"
+  "{aside.kind.name} {aside.piece.number}"
 }
 
 // They're entered and set aside out of order.
@@ -92,9 +92,9 @@ test "Check gives the tanks and then the lids, by number, and goes round" {
 test "a piece that's skipped on Check comes up after the rest" {
   var yard = four_aside(), checked = List<Text>()
   yard.skip_check()
-  while yard.to_check() is some(suspect) {
+  while yard.to_check() is some(aside) {
     checked.push(yard.checking())
-    yard.apply(:same_size(suspect.kind, suspect.piece))
+    yard.apply(:same_size(aside.kind, aside.piece))
   }
 
   expect checked == ["tank 30", "lid 2", "lid 10", "tank 4"]

@@ -40,7 +40,7 @@ pub view PieceTable(kind: Kind, on.change: Piece) {
         "piece.number" => <strong>"{row.piece.number}"</strong>
         "piece.color" => {
           <span><Swatch color={row.piece.color}/>" {row.piece.color.label}"</span>
-          if row.is_on_order { <div class="marked"><OrderTag/></div> }
+          if row.is_on_order { <div class="order"><OrderTag/></div> }
         }
         "piece.size" => "{row.piece.size}"
         "partner" => "{row.partner}"

@@ -21,19 +21,19 @@ proof fn ordinary_is_small(yard: Yard) {
   does_no_harm(yard)
   pigeonhole(stock.fitted + yard.suggested, pair => pair.tank, stock.tanks)
 
-  marks = stock.tanks.map(tank => tank.mark(:tank)) + stock.lids.map(lid => lid.mark(:lid))
-  two_for_each(stock.misses, stock.aside_by_hand, marks)
-  prove every miss in stock.misses { marks.has(miss.piece) }
-  prove every mark in stock.aside_by_hand { marks.has(mark) }
+  ids = stock.tanks.map(tank => tank.id(:tank)) + stock.lids.map(lid => lid.id(:lid))
+  two_for_each(stock.misses, stock.aside_by_hand, ids)
+  prove every miss in stock.misses { ids.has(miss.piece) }
+  prove every id in stock.aside_by_hand { ids.has(id) }
 }
 
-// A piece has two misses at most, or else one and a mark for being set aside by hand.
-proof fn two_for_each(misses: [Miss], by_hand: [Mark], pieces: [Mark]) {
-  require every piece: Mark {
-    count_misses(misses, piece) + by_hand.count(mark => mark == piece) <= 2
+// A piece has two misses at most, or else one and an entry for being set aside by hand.
+proof fn two_for_each(misses: [Miss], by_hand: [PieceId], pieces: [PieceId]) {
+  require every piece: PieceId {
+    count_misses(misses, piece) + by_hand.count(id => id == piece) <= 2
   }
 
-  claim misses.count(miss => pieces.has(miss.piece)) + by_hand.count(mark => pieces.has(mark))
+  claim misses.count(miss => pieces.has(miss.piece)) + by_hand.count(id => pieces.has(id))
     <= 2 * pieces.size
 
   if pieces.size > 0 {

@@ -26,40 +26,40 @@ proof fn one_follows(yard: Yard, change: Change, after: Stock, kind: Kind, piece
 
   claim is_aside(after, kind, piece) == is_aside_after(before, change, kind, piece)
 
-  mark = Mark { kind, number: piece.number }
-  had = before.misses.count(miss => miss.piece == mark)
-  has = after.misses.count(miss => miss.piece == mark)
+  id = PieceId { kind, number: piece.number }
+  had = before.misses.count(miss => miss.piece == id)
+  has = after.misses.count(miss => miss.piece == id)
   match change {
     :reject(pair) => { prove has == had + Int(pair.piece(kind) == piece) }
     :confirm(pair) => {
-      loses_its_own(before.misses, mark, :tank, pair.tank)
-      loses_its_own(without_its_own(before.misses, :tank, pair.tank), mark, :lid, pair.lid)
-      prove (mark == pair.mark(kind)) == (pair.piece(kind) == piece)
+      loses_its_own(before.misses, id, :tank, pair.tank)
+      loses_its_own(without_its_own(before.misses, :tank, pair.tank), id, :lid, pair.lid)
+      prove (id == pair.id(kind)) == (pair.piece(kind) == piece)
       prove has == if pair.piece(kind) == piece { 0 } else { had }
     }
     :correct(its_kind, was, now) if now.size == was.size => {
       earlier = if its_kind == kind and now == piece {
-        Mark { kind, number: was.number }
+        PieceId { kind, number: was.number }
       } else {
-        mark
+        id
       }
 
       prove every i, miss in before.misses {
-        (after.misses[i].piece == mark) == (miss.piece == earlier)
+        (after.misses[i].piece == id) == (miss.piece == earlier)
       }
 
       prove has == before.misses.count(miss => miss.piece == earlier)
-      prove after.aside_by_hand.has(mark) == before.aside_by_hand.has(earlier)
+      prove after.aside_by_hand.has(id) == before.aside_by_hand.has(earlier)
     }
     :correct(its_kind, at_fault, _) | :remove(its_kind, at_fault) => {
-      loses_misses(before.misses, mark, its_kind, at_fault)
+      loses_misses(before.misses, id, its_kind, at_fault)
       prove had <= 2
-      prove after.aside_by_hand.has(mark)
-        == (before.aside_by_hand.has(mark) and mark != at_fault.mark(its_kind))
+      prove after.aside_by_hand.has(id)
+        == (before.aside_by_hand.has(id) and id != at_fault.id(its_kind))
       if change is :correct(_, _, now) and its_kind == kind and now == piece {
-        prove has == 0 and not after.aside_by_hand.has(mark)
+        prove has == 0 and not after.aside_by_hand.has(id)
       } else {
-        prove mark != at_fault.mark(its_kind)
+        prove id != at_fault.id(its_kind)
         prove (has < had) == any miss in before.misses {
           is_its_own(miss, kind, piece) and is_with(miss, its_kind, at_fault)
         }
@@ -72,15 +72,15 @@ proof fn one_follows(yard: Yard, change: Change, after: Stock, kind: Kind, piece
   }
 }
 
-proof fn loses_its_own(misses: [Miss], mark: Mark, kind: Kind, piece: Piece) {
-  claim without_its_own(misses, kind, piece).count(miss => miss.piece == mark)
-    == if mark == piece.mark(kind) { 0 } else { misses.count(miss => miss.piece == mark) }
+proof fn loses_its_own(misses: [Miss], id: PieceId, kind: Kind, piece: Piece) {
+  claim without_its_own(misses, kind, piece).count(miss => miss.piece == id)
+    == if id == piece.id(kind) { 0 } else { misses.count(miss => miss.piece == id) }
 }
 
-proof fn loses_misses(misses: [Miss], mark: Mark, kind: Kind, at_fault: Piece) {
+proof fn loses_misses(misses: [Miss], id: PieceId, kind: Kind, at_fault: Piece) {
   spec left =
     without_its_own(misses, kind, at_fault).filter(miss => not is_with(miss, kind, at_fault))
-  spec lost = misses.count(miss => miss.piece == mark and is_with(miss, kind, at_fault))
-  claim left.count(miss => miss.piece == mark)
-    == if mark == at_fault.mark(kind) { 0 } else { misses.count(miss => miss.piece == mark) - lost }
+  spec lost = misses.count(miss => miss.piece == id and is_with(miss, kind, at_fault))
+  claim left.count(miss => miss.piece == id)
+    == if id == at_fault.id(kind) { 0 } else { misses.count(miss => miss.piece == id) - lost }
 }

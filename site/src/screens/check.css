@@ -1,4 +1,4 @@
-.suspect { display: flex; flex-direction: column; gap: 0.5rem }
+.to-measure { display: flex; flex-direction: column; gap: 0.5rem }
 h1 { font-size: 1.25rem; font-weight: 700 }
 
 .instruction {

@@ -5,7 +5,7 @@ import ../glove
 import ../parts/drawings { LidDrawing, TankDrawing }
 import ../parts/pad { Draft, SizeForm }
 import ../pieces { Diameter, Piece }
-import ../stock { Suspect }
+import ../stock { AsidePiece }
 import ../typing { read_size }
 import ../wording
 import ../workday
@@ -13,8 +13,8 @@ import ../workday
 // This guards both Same size and the pad's Save, since either puts the next piece under his glove.
 live bringing_back = glove.guard()
 
-fn bring_back(suspect: Suspect, size: Diameter) {
-  Suspect { kind, piece } = suspect
+fn bring_back(aside: AsidePiece, size: Diameter) {
+  AsidePiece { kind, piece } = aside
   workday.apply_or_say_why(
     if size == piece.size {
       :same_size(kind, piece)
@@ -24,10 +24,10 @@ fn bring_back(suspect: Suspect, size: Diameter) {
   )
 }
 
-action ask_to_scrap(suspect: Suspect) {
+action ask_to_scrap(aside: AsidePiece) {
   skip if running
 
-  Suspect { kind, piece } = suspect
+  AsidePiece { kind, piece } = aside
   question = "Scrap {piece.color.name} {kind.name} {piece.number}?"
   detail = "It leaves the lists, and its number can be used again."
   if not await dialog.confirm(
@@ -40,40 +40,40 @@ action ask_to_scrap(suspect: Suspect) {
     return
   }
 
-  scrap(suspect)
+  scrap(aside)
 }
 
-pub fn scrap(suspect: Suspect) {
+pub fn scrap(aside: AsidePiece) {
   // Another tab may have found it sound since he was asked.
-  if workday.suspects.has(suspect) {
-    workday.apply_or_say_why(:remove(suspect.kind, suspect.piece))
+  if workday.aside_pieces.has(aside) {
+    workday.apply_or_say_why(:remove(aside.kind, aside.piece))
   } else {
     workday.say_out_of_date()
   }
 }
 
 pub view Check() {
-  if workday.yard.to_check() is some(suspect) {
+  if workday.yard.to_check() is some(aside) {
     <glove.ButtonGroup class="beside-pad" guard={@bringing_back}>
-      <div class="suspect">
-        <h1>{wording.aside_count(workday.suspects.size)}</h1>
-        <Instruction suspect={suspect}/>
+      <div class="to-measure">
+        <h1>{wording.aside_count(workday.aside_pieces.size)}</h1>
+        <Instruction aside={aside}/>
         <div class="choices">
           <glove.Button
             class="same"
             guard={@bringing_back}
-            on.press={bring_back(suspect, suspect.piece.size)}
+            on.press={bring_back(aside, aside.piece.size)}
           >
             "Same size"
           </glove.Button>
-          <button class="danger" on.click={ask_to_scrap(suspect)}>"Scrap"</button>
-          <button disabled={workday.suspects.size < 2} on.click={workday.skip_check()}>
+          <button class="danger" on.click={ask_to_scrap(aside)}>"Scrap"</button>
+          <button disabled={workday.aside_pieces.size < 2} on.click={workday.skip_check()}>
             "Skip"<Icon name={icons.skip_forward}/>
           </button>
         </div>
       </div>
       // The key stops a half-typed size from passing to the next piece.
-      <NewSize suspect={suspect} key={suspect}/>
+      <NewSize aside={aside} key={aside}/>
     </glove.ButtonGroup>
   } else {
     <section class="notice">
@@ -86,8 +86,8 @@ pub view Check() {
   }
 }
 
-view Instruction(suspect: Suspect) {
-  Suspect { kind, piece } = suspect
+view Instruction(aside: AsidePiece) {
+  AsidePiece { kind, piece } = aside
 
   <div class="instruction digits-{"{piece.number}".size}" aria-live="polite" aria-atomic="true">
     <p class="words">"Measure {piece.color.name} {kind.name}"</p>
@@ -102,23 +102,23 @@ view Instruction(suspect: Suspect) {
       <p class="chalk">"{piece.number}"</p>
     </div>
     <p class="measured">"Entered as {piece.size} mm."</p>
-    if wording.missed_with(workday.yard.stock, suspect) is some(partners) {
+    if wording.missed_with(workday.yard.stock, aside) is some(partners) {
       <p class="measured">{partners}</p>
     }
   </div>
 }
 
-view NewSize(suspect: Suspect) {
+view NewSize(aside: AsidePiece) {
   var draft = Draft {}
 
   fn save() {
     size = read_size(@draft.typed.second)
-    @bringing_back.admit(() => bring_back(suspect, size))
+    @bringing_back.admit(() => bring_back(aside, size))
   }
 
   <SizeForm
     draft={edit @draft}
-    label="{suspect.kind.size_label} now, mm"
+    label="{aside.kind.size_label} now, mm"
     on.finish={save() catch mistake { @draft.point_out(mistake) }}
   />
 }

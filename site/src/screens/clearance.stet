@@ -68,7 +68,7 @@ pub view ClearanceScreen() {
 
 view Choice(choice: Tradeoff, on.choose) {
   stock = workday.yard.stock
-  tanks = stock.tanks.size - stock.suspects_of(:tank).size
+  tanks = stock.tanks.size - stock.aside_of(:tank).size
 
   <button aria-pressed={choice.loosest == stock.clearance.loosest} on.click={on.choose()}>
     <span class="limit">"Up to {choice.loosest} mm"</span>

@@ -18,9 +18,9 @@ pub view Idle() {
       [kind] => <Missing kind={kind}/>
       else => <Welcome/>
     }
-    if not workday.suspects.is_empty() {
+    if not workday.aside_pieces.is_empty() {
       <div class="row aside">
-        <p>"{wording.aside_count(workday.suspects.size)}."</p>
+        <p>"{wording.aside_count(workday.aside_pieces.size)}."</p>
         <button class="primary" on.click={workday.show(:check)}>"Go to Check"</button>
       </div>
     }
@@ -50,7 +50,7 @@ view Missing(kind: Kind) {
 
 view NothingFits() {
   <h1>"There are no pairs to try"</h1>
-  if workday.suspects.is_empty() {
+  if workday.aside_pieces.is_empty() {
     <p>"Each lid is the wrong color, is outside the clearance, or has been tried already."</p>
   }
   <div class="row">

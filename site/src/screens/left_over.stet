@@ -19,12 +19,12 @@ pub view LeftOver() {
         <h1>"Every tank has a lid"</h1>
       } else if @tanks.is_empty() {
         <h1>
-          "{workday.yard.stock.suspects_of(:tank).size.with_noun("tank needs", "tanks need")} checking"
+          "{workday.yard.stock.aside_of(:tank).size.with_noun("tank needs", "tanks need")} checking"
         </h1>
       } else {
         <h1>"{@tanks.size.with_noun("tank needs", "tanks need")} a lid"</h1>
       }
-      if not @tanks.is_empty() or not workday.suspects.is_empty() {
+      if not @tanks.is_empty() or not workday.aside_pieces.is_empty() {
         <button on.click={Window.print()}><Icon name={icons.printer}/>"Print"</button>
       }
     </div>
@@ -37,11 +37,11 @@ pub view LeftOver() {
         for lid in @lids key lid.number { <Listed kind={:lid} piece={lid}/> }
       </ul>
     }
-    if not workday.suspects.is_empty() {
-      <h2>{wording.aside_count(workday.suspects.size)}</h2>
+    if not workday.aside_pieces.is_empty() {
+      <h2>{wording.aside_count(workday.aside_pieces.size)}</h2>
       <ul class="aside">
-        for suspect in workday.suspects key suspect {
-          <Listed kind={suspect.kind} piece={suspect.piece}/>
+        for aside in workday.aside_pieces key aside {
+          <Listed kind={aside.kind} piece={aside.piece}/>
         }
       </ul>
     }

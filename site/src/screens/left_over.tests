@@ -73,7 +73,7 @@ test "a tank says which of its sizes another leftover tank might get" {
   expect tab.texts(css(".tanks h2")) == [still_waiting, "Tank 3"]
 }
 
-test "a stock tank says which of its sizes a tank on order might get" {
+test "a tank that isn't on order says which of its sizes one on order might get" {
   tab = open_yard([452.0, 450.0, 448.0, 600.0, 601.0], [], on_order: [1, 4])
   go_to(tab, "Left over")
   expect tab.texts(css(".rescue")) == [
@@ -92,7 +92,7 @@ test "a stock tank says which of its sizes a tank on order might get" {
   expect not tab.is_visible(rescued)
 }
 
-test "a stock tank says so if a tank on order might get its largest sizes, or any of them" {
+test "a tank's card says so if a tank on order might get its largest sizes, or any of them" {
   (opening, warning) = each((Diameter(451.0), "Over 447.9 mm"), (Diameter(450.0), "At any size"))
   tab = open_yard([opening, 450.0], [], on_order: [1])
   go_to(tab, "Left over")

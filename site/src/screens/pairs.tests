@@ -60,7 +60,7 @@ test "the map puts the pieces in order of size, and joins the right ones" {
   expect tab.texts(css(".alone .chalked")) == ["11", "34", "33", "6", "36", "15"]
 }
 
-test "the map marks a piece that's aside, and not as left over" {
+test "the map labels a piece that's aside, and not as left over" {
   tab = open_sample()
   for button in ["Doesn't Fit", "Doesn't Fit", "Set lid aside"] { press(tab, button) }
   go_to(tab, "Pairs")
