@@ -1,7 +1,7 @@
 // The screen for setting how tight and how loose a fit may be.
+import ../limits { Limit, LimitRange, limit_range, limits }
 import ../parts/pad { Draft, PadForm }
 import ../pieces { Clearance, Gap }
-import ../tradeoffs { Tradeoff, is_offered, tradeoffs }
 import ../typing { Typed, read_clearance, read_gap }
 import ../workday
 
@@ -13,35 +13,26 @@ fn allow(clearance: Clearance) {
 
 pub view ClearanceScreen() {
   var draft = Draft {}
+  var last_pressed: LimitRange? = none
 
-  // What the choices were built around when he pressed one, so that they stay still under his hand.
-  var held: Clearance? = none
-
-  live allowed = workday.yard.stock.clearance
-  live shown = Typed { first: "{@allowed.tightest}", second: "{@allowed.loosest}" }
-
-  // Undo, or another tab, may have taken the clearance somewhere else.
-  live around = if @held is some(held) and is_offered(@allowed.loosest, held.loosest) {
-    held
-  } else {
-    @allowed
-  }
+  live in_force = workday.yard.stock.clearance
+  live shown = Typed { first: "{@in_force.tightest}", second: "{@in_force.loosest}" }
 
   // The tightest gap that a limit would be saved with, or none if it's mistyped.
   live tightest: Gap? = some(read_gap(@draft.typed.or_else(@shown).first, :first)) catch _ { none }
-  live lowest = min(min(@around.tightest, @allowed.tightest), @tightest else @allowed.tightest)
-  live choices = tradeoffs(workday.yard.stock, @around.loosest, @lowest, @tightest)
+  live range = limit_range(@in_force, @tightest, @last_pressed)
+  live offered = limits(workday.yard.stock, @range, @tightest)
 
-  fn choose(loosest: Gap) {
-    clearance = read_clearance(Typed { ..@draft.typed, second: "{loosest}" }.or_else(@shown))
-    @held = Clearance { tightest: @lowest, loosest: @around.loosest }
+  fn press(limit: Limit) {
+    clearance = read_clearance(Typed { ..@draft.typed, second: "{limit.loosest}" }.or_else(@shown))
+    @last_pressed = @range
     allow(clearance)
     @draft = Draft {}
   }
 
   fn save() {
     allow(read_clearance(@draft.typed.or_else(@shown)))
-    (@held, @draft) = (none, Draft {})
+    (@last_pressed, @draft) = (none, Draft {})
   }
 
   <section class="beside-pad">
@@ -54,25 +45,25 @@ pub view ClearanceScreen() {
     >
       <div class="meaning"><GapDiagram/><p>"The gap is the opening's size less the lid's."</p></div>
     </PadForm>
-    <div class="choices">
+    <div class="limits">
       <h2>"What each limit would give"</h2>
-      for choice in @choices key choice.loosest.units {
-        <Choice
-          choice={choice}
-          on.choose={choose(choice.loosest) catch mistake { @draft.point_out(mistake) }}
+      for limit in @offered key limit.loosest.units {
+        <LimitButton
+          limit={limit}
+          on.press={press(limit) catch mistake { @draft.point_out(mistake) }}
         />
       }
     </div>
   </section>
 }
 
-view Choice(choice: Tradeoff, on.choose) {
+view LimitButton(limit: Limit, on.press) {
   stock = workday.yard.stock
   tanks = stock.tanks.size - stock.aside_of(:tank).size
 
-  <button aria-pressed={choice.loosest == stock.clearance.loosest} on.click={on.choose()}>
-    <span class="limit">"Up to {choice.loosest} mm"</span>
-    if choice.pairs is some(pairs) {
+  <button aria-pressed={limit.loosest == stock.clearance.loosest} on.click={on.press()}>
+    <span class="limit">"Up to {limit.loosest} mm"</span>
+    if limit.pairs is some(pairs) {
       <progress aria-hidden="true" max={tanks} value={pairs}></progress>
       <span class="count">{pairs.with_noun("pair", "pairs")}</span>
     }

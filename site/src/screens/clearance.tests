@@ -37,7 +37,7 @@ test "a clearance that's back to front or too wide isn't saved" {
   expect tab.is_visible(message) and tab.is_visible("0.5–3.0 mm")
 }
 
-test "undoing a mistyped clearance brings back the choices around the old one" {
+test "undoing a mistyped clearance brings back the limits around the old one" {
   tab = open_sample()
   go_to(tab, "Clearance")
   before = tab.texts(css(".limit"))
@@ -46,7 +46,7 @@ test "undoing a mistyped clearance brings back the choices around the old one" {
   expect tab.texts(css(".limit")) == before
 }
 
-test "his clearance is always among the choices, and pressing one never moves them" {
+test "his clearance is always among the limits, and pressing one never moves them" {
   set_time_limit(120s)
   tab = open_sample()
   go_to(tab, "Clearance")
@@ -62,11 +62,11 @@ test "his clearance is always among the choices, and pressing one never moves th
       else => if tab.is_enabled("Undo") { press(tab, "Undo") }
     }
 
-    expect tab.count(css(".choices [aria-pressed=true]")) == 1
+    expect tab.count(css(".limits [aria-pressed=true]")) == 1
   }
 }
 
-test "a tank that's aside has no part in the forecast" {
+test "a tank that's aside has no part in the limits' counts" {
   tab = open_yard([450.0, 452.5], [449.0, 447.0])
   press(tab, "Set tank aside")
   go_to(tab, "Clearance")
@@ -118,7 +118,7 @@ test "whatever he has keyed, a limit does what keying it and Save would, and cou
     limits = tab.texts(css(".limit"))
     at = rng.below(limits.size)
     (limit, loosest) = (limits[at], limits[at].words().list()[2])
-    label = tab.texts(css(".choices button"))[at]
+    label = tab.texts(css(".limits button"))[at]
     press(tab, css(".limit", text: limit))
     twin.type("Loosest gap, mm", loosest)
     twin.press("enter")
