@@ -1,4 +1,4 @@
-// What's typed on the number pad, and how it's read. Each form has two numbers.
+// What's typed on the number pad, and how it's read. A form has one number or two.
 import ./pieces { ChalkNumber, Clearance, Color, Diameter, Gap, Millimeters, Piece }
 
 pub type Field = first | second
@@ -37,7 +37,7 @@ pub fn Typed.or_else(self, shown: Typed) -> Typed {
 }
 
 pub fn read_piece(typed: Typed, color: Color) -> Piece {
-  Piece { number: read_number(typed.first), color, size: read_size(typed.second) }
+  Piece { number: read_number(typed.first), color, size: read_size(typed.second, :second) }
 }
 
 pub fn read_number(text: Str) -> ChalkNumber {
@@ -48,14 +48,13 @@ pub fn read_number(text: Str) -> ChalkNumber {
   fail Mistake { field: :first, message: "Enter the chalked number, up to 9999." }
 }
 
-pub fn read_size(text: Str) -> Diameter {
-  size = read_millimeters(text, :second)
+pub fn read_size(text: Str, field: Field) -> Diameter {
+  size = read_millimeters(text, field)
   if size <= 0.0 {
-    fail Mistake { field: :second, message: "The size has to be more than 0." }
+    fail Mistake { field, message: "The size has to be more than 0." }
   }
 
-  Diameter.of(size)
-    else fail Mistake { field: :second, message: "That's too big. Did you miss the point?" }
+  Diameter.of(size) else fail Mistake { field, message: "That's too big. Did you miss the point?" }
 }
 
 pub fn read_clearance(typed: Typed) -> Clearance {

@@ -9,16 +9,20 @@ pub fn Draft.point_out(edit self, mistake: Mistake) {
   (@field, @message) = (mistake.field, mistake.message)
 }
 
-// `shown` has what each field stands for while it's blank.
+// With no `second_label`, there's just the first field. `shown` has what each field stands for
+// while it's blank.
 pub view PadForm(
   edit draft: Draft,
-  labels: Typed,
-  shown: Typed,
+  first_label: Str,
+  second_label: Str? = none,
+  shown: Typed = Typed {},
   finish: Str,
   on.next,
   on.finish,
   children: view(),
 ) {
+  live is_at_last_field = second_label is none or @draft.field == :second
+
   fn press(key: Key) {
     glove.allow_repeat()
     field = @draft.field
@@ -28,52 +32,41 @@ pub view PadForm(
 
   fn go_on() {
     @draft.message = ""
-    if @draft.field == :second { return on.finish() }
+    if @is_at_last_field { return on.finish() }
     @draft.field = :second
     on.next()
   }
 
   <div class="pad-form">
     children()
-    <div class="fields" on.input={@draft.message = ""} on.keydown.enter.prevent={go_on()}>
+    <div
+      class={if second_label is none { "one-field" } else { "fields" }}
+      on.input={@draft.message = ""}
+      on.keydown.enter.prevent={go_on()}
+    >
       <NumberField
-        label={labels.first}
+        label={first_label}
         text={edit @draft.typed.first}
         shown={shown.first}
         is_current={@draft.field == :first}
         on.enter={@draft.field = :first}
       />
-      <NumberField
-        label={labels.second}
-        text={edit @draft.typed.second}
-        shown={shown.second}
-        is_current={@draft.field == :second}
-        on.enter={@draft.field = :second}
-      />
+      if second_label is some(label) {
+        <NumberField
+          label={label}
+          text={edit @draft.typed.second}
+          shown={shown.second}
+          is_current={@draft.field == :second}
+          on.enter={@draft.field = :second}
+        />
+      }
     </div>
     <p class="mistake" role="alert">{@draft.message}</p>
     <Pad
-      go={if @draft.field == :first { "Next" } else { finish }}
+      go={if @is_at_last_field { finish } else { "Next" }}
       on.key={press(value)}
       on.go={go_on()}
     />
-  </div>
-}
-
-// Asks for just a size, which goes in the draft's second field.
-pub view SizeForm(edit draft: Draft, label: Str, on.finish) {
-  fn press(key: Key) {
-    glove.allow_repeat()
-    @draft.typed.press(:second, key)
-    @draft.message = ""
-  }
-
-  <div class="pad-form">
-    <div class="one-field" on.input={@draft.message = ""} on.keydown.enter.prevent={on.finish()}>
-      <NumberField label={label} text={edit @draft.typed.second} shown="" is_current={true}/>
-    </div>
-    <p class="mistake" role="alert">{@draft.message}</p>
-    <Pad go="Save" on.key={press(value)} on.go={on.finish()}/>
   </div>
 }
 

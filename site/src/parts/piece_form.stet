@@ -44,7 +44,8 @@ pub view PieceForm(
 
   <PadForm
     draft={edit @draft}
-    labels={Typed { first: "{kind.label} number", second: "{kind.size_label}, mm" }}
+    first_label="{kind.label} number"
+    second_label="{kind.size_label}, mm"
     shown={@shown}
     finish={if was is none { "Add {kind.name}" } else { "Save" }}
     on.next={check_number() catch mistake { @draft.point_out(mistake) }}

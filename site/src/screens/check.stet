@@ -3,7 +3,7 @@ import icons { Icon }
 import widgets/dialog
 import ../glove
 import ../parts/drawings { LidDrawing, TankDrawing }
-import ../parts/pad { Draft, SizeForm }
+import ../parts/pad { Draft, PadForm }
 import ../pieces { Diameter, Piece }
 import ../stock { AsidePiece }
 import ../typing { read_size }
@@ -112,13 +112,14 @@ view NewSize(aside: AsidePiece) {
   var draft = Draft {}
 
   fn save() {
-    size = read_size(@draft.typed.second)
+    size = read_size(@draft.typed.first, :first)
     @bringing_back.admit(() => bring_back(aside, size))
   }
 
-  <SizeForm
+  <PadForm
     draft={edit @draft}
-    label="{aside.kind.size_label} now, mm"
+    first_label="{aside.kind.size_label} now, mm"
+    finish="Save"
     on.finish={save() catch mistake { @draft.point_out(mistake) }}
   />
 }

@@ -38,7 +38,8 @@ pub view ClearanceScreen() {
   <section class="beside-pad">
     <PadForm
       draft={edit @draft}
-      labels={Typed { first: "Tightest gap, mm", second: "Loosest gap, mm" }}
+      first_label="Tightest gap, mm"
+      second_label="Loosest gap, mm"
       shown={@shown}
       finish="Save"
       on.finish={save() catch mistake { @draft.point_out(mistake) }}
