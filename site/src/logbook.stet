@@ -58,39 +58,35 @@ pub fn Logbook.steps_after(self, seen: Step?) -> List<Step>? {
 
 // Returns the step that it made.
 pub fn Logbook.apply(edit self, change: Change) -> ignorable Step {
-  claim if fails { self == old self } else { @steps.last() == Step { change, before: old @yard } }
-  claim if succeeds { @steps.last() == result }
-
-  // The yard's promises hold of what the page saves, however full the book is.
+  // The whole story of what happens to the yard, however full the book is.
   claim succeeds == promises.is_acceptable(old @yard, change)
-  claim if succeeds {
-    promises.does_just_that(old @yard.stock, change, @yard.stock)
+  claim if fails {
+    self == old self
+  } else {
+    promises.is_right_outcome(old @yard.stock, change, @yard)
   }
 
-  claim if succeeds {
-    @yard.stock.misses == promises.misses_after(old @yard.stock, change)
-  }
-
-  claim if succeeds {
-    promises.sets_aside_rightly(old @yard.stock, change, @yard.stock)
-  }
-
-  claim if succeeds {
-    @yard.stock.aside_by_hand == promises.by_hand_after(old @yard.stock, change)
-  }
-
-  claim if succeeds {
-    promises.orders_rightly(old @yard.stock, change, @yard.stock)
-  }
-
-  claim promises.invents_no_answer(old @yard.stock, change, @yard.stock)
+  // SPEC.md's rules, which follow. Its rule for Undo is `undo_is_exact`, and the one for rescue
+  // sizes is in rescuing.stet.
+  claim if succeeds { promises.has_most_pairs(@yard) }
+  claim promises.promises_no_piece_twice(@yard)
+  claim promises.suggests_only_what_fits(@yard)
   claim promises.keeps_fitted(old @yard.stock, change, @yard.stock)
+  claim promises.suggests_nothing_rejected(@yard)
   claim if succeeds {
     promises.keeps_rejections(old @yard.stock, change, @yard.stock)
   }
 
-  claim if succeeds { promises.has_most_pairs(@yard) }
-  claim if succeeds { promises.serves_most_orders(@yard) }
+  // So do these two rules of README.md's.
+  claim promises.invents_no_answer(old @yard.stock, change, @yard.stock)
+  claim if succeeds {
+    promises.sets_aside_rightly(old @yard.stock, change, @yard.stock)
+  }
+
+  // The remaining claims are about the steps that are kept for Undo.
+  claim if succeeds {
+    result == Step { change, before: old @yard } and @steps.last() == result
+  }
 
   // The earlier steps never crowd the yard out of storage.
   claim if succeeds { has_room(@yard, @steps) or @steps.size == 1 }
@@ -113,8 +109,10 @@ pub fn Logbook.apply(edit self, change: Change) -> ignorable Step {
   }
 
   made = Step { change, before: @yard }
+  proof does_no_harm(@yard)
   @yard.apply(change)
-  proof promises.aside_follows(made.before, change, @yard.stock)
+  proof does_no_harm(@yard)
+  proof promises.rules_follow(made.before, change, @yard)
   @steps.push(made)
   @steps.remove_range(0, first_to_keep(@yard, @steps))
   made

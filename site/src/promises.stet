@@ -1,5 +1,8 @@
-// What a change has to do to the yard. `Yard.apply` claims these, and so does `Logbook.apply`,
-// which is what the page calls. None of them calls the code that makes the change.
+// What a change has to do to the yard. None of this calls the code that makes the change.
+//
+// `is_acceptable` and `is_right_outcome` are the whole story, and are all that `Yard.apply` claims.
+// The rules under "What follows" are proved from them and from what's true of any Yard.
+// `Logbook.apply`, which is what the page calls, claims both.
 import ./misses { Miss }
 import ./pieces { Kind, Pair, Piece, PieceId }
 import ./plan { is_plan }
@@ -26,6 +29,16 @@ pub spec fn is_acceptable(yard: Yard, change: Change) -> Bool {
   }
 }
 
+// All that an accepted change does to the stock, and all that's proved of the rematch.
+pub spec fn is_right_outcome(before: Stock, change: Change, after: Yard) -> Bool {
+  does_just_that(before, change, after.stock)
+    and after.stock.misses == misses_after(before, change)
+    and after.stock.aside_by_hand == by_hand_after(before, change)
+    and orders_rightly(before, change, after.stock)
+    and has_most_pairs(after)
+    and serves_most_orders(after)
+}
+
 // A change does what he asked for, and nothing else, to each of the facts that he has given.
 pub spec fn does_just_that(before: Stock, change: Change, after: Stock) -> Bool {
   if change is :load_sample { return after == sample_stock }
@@ -38,6 +51,7 @@ pub spec fn does_just_that(before: Stock, change: Change, after: Stock) -> Bool 
       after.fitted.has(pair) == is_fitted_after(before, change, pair)
         and after.rejected.has(pair) == is_rejected_after(before, change, pair)
     }
+    and (change is not :correct(_, _, _) or after.rejected.size == before.rejected.size)
 }
 
 spec fn is_listed_after(before: Stock, change: Change, kind: Kind, piece: Piece) -> Bool {
@@ -73,40 +87,6 @@ spec fn is_rejected_after(before: Stock, change: Change, pair: Pair) -> Bool {
     :ship => was_rejected and not has_a_fitted_piece(before, pair)
     :clear => false
     else => was_rejected
-  }
-}
-
-// A piece goes aside, or comes back, just as it should.
-pub spec fn sets_aside_rightly(before: Stock, change: Change, after: Stock) -> Bool {
-  every kind: Kind {
-    every piece in listed(after, kind) {
-      is_aside(after, kind, piece) == is_aside_after(before, change, kind, piece)
-    }
-  }
-}
-
-spec fn is_aside_after(before: Stock, change: Change, kind: Kind, piece: Piece) -> Bool {
-  was_aside = is_aside(before, kind, piece)
-  match change {
-    :reject(pair) if pair.piece(kind) == piece => any miss in before.misses {
-      is_its_own(miss, kind, piece)
-    }
-    :set_aside(its_kind, it) if its_kind == kind and it == piece => true
-    :same_size(its_kind, it) | :add(its_kind, it) if its_kind == kind and it == piece => false
-    :correct(its_kind, was, now) if its_kind == kind and now == piece =>
-      now.size == was.size and is_aside(before, kind, was)
-    :correct(its_kind, was, now) if now.size != was.size =>
-      was_aside and not is_freed(before, kind, piece, its_kind, was)
-    :remove(its_kind, removed) => was_aside and not is_freed(before, kind, piece, its_kind, removed)
-    :clear | :load_sample => false
-    else => was_aside
-  }
-}
-
-// Whether a piece missed with the one that was at fault, and wasn't set aside by hand.
-spec fn is_freed(stock: Stock, kind: Kind, piece: Piece, its_kind: Kind, at_fault: Piece) -> Bool {
-  not is_aside_by_hand(stock, kind, piece) and any miss in stock.misses {
-    is_its_own(miss, kind, piece) and is_with(miss, its_kind, at_fault)
   }
 }
 
@@ -192,37 +172,6 @@ spec fn is_on_order_after(before: Stock, change: Change, tank: Piece) -> Bool {
   }
 }
 
-// Nothing counts as fitted or rejected unless he said so.
-pub spec fn invents_no_answer(before: Stock, change: Change, after: Stock) -> Bool {
-  every pair in after.fitted { before.fitted.has(pair) or change == :confirm(pair) }
-    and if change is :correct(_, _, _) {
-      after.rejected.size == before.rejected.size
-    } else {
-      every pair in after.rejected { before.rejected.has(pair) or change == :reject(pair) }
-    }
-}
-
-// A confirmed pair stays put, until he takes it apart, ships it or starts another yard.
-pub spec fn keeps_fitted(before: Stock, change: Change, after: Stock) -> Bool {
-  every pair in before.fitted {
-    after.fitted.has(pair) or change == :take_apart(pair) or change is :ship | :clear | :load_sample
-  }
-}
-
-// A rejection is remembered, until he ships its tank or its lid, or starts another yard. It also
-// follows a piece that he corrects.
-pub spec fn keeps_rejections(before: Stock, change: Change, after: Stock) -> Bool {
-  every pair in before.rejected {
-    match change {
-      :clear | :load_sample => true
-      :ship => after.rejected.has(pair) or has_a_fitted_piece(before, pair)
-      :correct(:tank, was, tank) if pair.tank == was => after.rejected.has(Pair { ..pair, tank })
-      :correct(:lid, was, lid) if pair.lid == was => after.rejected.has(Pair { ..pair, lid })
-      else => after.rejected.has(pair)
-    }
-  }
-}
-
 // No other way to pair the pieces that aren't fitted or aside has more pairs.
 pub spec fn has_most_pairs(yard: Yard) -> Bool {
   every other: List<Pair> {
@@ -265,4 +214,94 @@ spec fn is_aside_by_hand(stock: Stock, kind: Kind, piece: Piece) -> Bool {
 
 spec fn has_a_fitted_piece(stock: Stock, pair: Pair) -> Bool {
   any fitted in stock.fitted { fitted.tank == pair.tank or fitted.lid == pair.lid }
+}
+
+// ---- What follows ----
+
+// No lid is promised to two tanks, and no tank is promised two lids.
+pub spec fn promises_no_piece_twice(yard: Yard) -> Bool {
+  promised = yard.stock.fitted + yard.suggested
+  every i, a in promised {
+    every j, b in promised {
+      i == j or (a.lid.number != b.lid.number and a.tank.number != b.tank.number)
+    }
+  }
+}
+
+// No suggested pair mixes colors or falls outside the clearance.
+pub spec fn suggests_only_what_fits(yard: Yard) -> Bool {
+  clearance = yard.stock.clearance
+  every pair in yard.suggested {
+    pair.tank.color == pair.lid.color
+      and pair.lid.size + clearance.tightest <= pair.tank.size <= pair.lid.size + clearance.loosest
+  }
+}
+
+pub spec fn suggests_nothing_rejected(yard: Yard) -> Bool {
+  every pair in yard.stock.rejected { not yard.suggested.has(pair) }
+}
+
+// Nothing counts as fitted or rejected unless he said so.
+pub spec fn invents_no_answer(before: Stock, change: Change, after: Stock) -> Bool {
+  every pair in after.fitted { before.fitted.has(pair) or change == :confirm(pair) }
+    and if change is :correct(_, _, _) {
+      after.rejected.size == before.rejected.size
+    } else {
+      every pair in after.rejected { before.rejected.has(pair) or change == :reject(pair) }
+    }
+}
+
+// A confirmed pair stays put, until he takes it apart, ships it or starts another yard.
+pub spec fn keeps_fitted(before: Stock, change: Change, after: Stock) -> Bool {
+  every pair in before.fitted {
+    after.fitted.has(pair) or change == :take_apart(pair) or change is :ship | :clear | :load_sample
+  }
+}
+
+// A rejection is remembered, until he ships its tank or its lid, or starts another yard. It also
+// follows a piece that he corrects.
+pub spec fn keeps_rejections(before: Stock, change: Change, after: Stock) -> Bool {
+  every pair in before.rejected {
+    match change {
+      :clear | :load_sample => true
+      :ship => after.rejected.has(pair) or has_a_fitted_piece(before, pair)
+      :correct(:tank, was, tank) if pair.tank == was => after.rejected.has(Pair { ..pair, tank })
+      :correct(:lid, was, lid) if pair.lid == was => after.rejected.has(Pair { ..pair, lid })
+      else => after.rejected.has(pair)
+    }
+  }
+}
+
+// A piece goes aside, or comes back, just as it should.
+pub spec fn sets_aside_rightly(before: Stock, change: Change, after: Stock) -> Bool {
+  every kind: Kind {
+    every piece in listed(after, kind) {
+      is_aside(after, kind, piece) == is_aside_after(before, change, kind, piece)
+    }
+  }
+}
+
+spec fn is_aside_after(before: Stock, change: Change, kind: Kind, piece: Piece) -> Bool {
+  was_aside = is_aside(before, kind, piece)
+  match change {
+    :reject(pair) if pair.piece(kind) == piece => any miss in before.misses {
+      is_its_own(miss, kind, piece)
+    }
+    :set_aside(its_kind, it) if its_kind == kind and it == piece => true
+    :same_size(its_kind, it) | :add(its_kind, it) if its_kind == kind and it == piece => false
+    :correct(its_kind, was, now) if its_kind == kind and now == piece =>
+      now.size == was.size and is_aside(before, kind, was)
+    :correct(its_kind, was, now) if now.size != was.size =>
+      was_aside and not is_freed(before, kind, piece, its_kind, was)
+    :remove(its_kind, removed) => was_aside and not is_freed(before, kind, piece, its_kind, removed)
+    :clear | :load_sample => false
+    else => was_aside
+  }
+}
+
+// Whether a piece missed with the one that was at fault, and wasn't set aside by hand.
+spec fn is_freed(stock: Stock, kind: Kind, piece: Piece, its_kind: Kind, at_fault: Piece) -> Bool {
+  not is_aside_by_hand(stock, kind, piece) and any miss in stock.misses {
+    is_its_own(miss, kind, piece) and is_with(miss, its_kind, at_fault)
+  }
 }

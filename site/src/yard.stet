@@ -40,27 +40,15 @@ pub Yard is Json
 // What must never happen, in words that don't lean on the functions which prevent it.
 pub proof fn does_no_harm(yard: Yard) {
   spec promised = yard.stock.fitted + yard.suggested
-  spec clearance = yard.stock.clearance
 
-  // No lid is promised to two tanks, and no tank is promised two lids.
-  claim every i, a in promised {
-    every j, b in promised {
-      i == j or (a.lid.number != b.lid.number and a.tank.number != b.tank.number)
-    }
-  }
+  claim promises.promises_no_piece_twice(yard)
+  claim promises.suggests_only_what_fits(yard)
+  claim promises.suggests_nothing_rejected(yard)
 
   // A suggested pair is of pieces that are in the yard, just as they were entered.
   claim every pair in yard.suggested {
     yard.stock.tanks.has(pair.tank) and yard.stock.lids.has(pair.lid)
   }
-
-  // It never mixes colors, falls outside the clearance, or is one that he has rejected.
-  claim every pair in yard.suggested { pair.tank.color == pair.lid.color }
-  claim every pair in yard.suggested {
-    pair.lid.size + clearance.tightest <= pair.tank.size <= pair.lid.size + clearance.loosest
-  }
-
-  claim every pair in yard.stock.rejected { not yard.suggested.has(pair) }
 
   // A piece that's waiting on Check is in no pair, and nor is one with two misses.
   claim every pair in promised {
@@ -94,30 +82,8 @@ pub fn Yard.new() -> Yard { Yard { stock: Stock() } }
 pub fn Yard.matched(take stock: Stock) -> Yard { Yard { suggested: best_plan(stock, []), stock } }
 
 pub fn Yard.apply(edit self, change: Change) {
-  claim if fails { self == old self }
-
-  // His answer is recorded just if the pair was on offer.
-  claim if change is :confirm(pair) {
-    succeeds == (old @suggested).has(pair) and (fails or @stock.fitted.has(pair))
-  }
-
-  claim if change is :reject(pair) {
-    succeeds == (old @suggested).has(pair) and (fails or @stock.rejected.has(pair))
-  }
-
   claim succeeds == promises.is_acceptable(old self, change)
-  claim if succeeds { promises.does_just_that(old @stock, change, @stock) }
-  claim if succeeds { @stock.misses == promises.misses_after(old @stock, change) }
-  claim if succeeds {
-    @stock.aside_by_hand == promises.by_hand_after(old @stock, change)
-  }
-
-  claim if succeeds { promises.orders_rightly(old @stock, change, @stock) }
-  claim promises.invents_no_answer(old @stock, change, @stock)
-  claim promises.keeps_fitted(old @stock, change, @stock)
-  claim if succeeds { promises.keeps_rejections(old @stock, change, @stock) }
-  claim if succeeds { promises.has_most_pairs(self) }
-  claim if succeeds { promises.serves_most_orders(self) }
+  claim if fails { self == old self } else { promises.is_right_outcome(old @stock, change, self) }
 
   var stock = copy @stock, place = @place
   match change {
@@ -144,6 +110,10 @@ pub fn Yard.apply(edit self, change: Change) {
 
   // Every refusal has been made by now.
   prove promises.is_acceptable(self, change)
+
+  // The proof is steadier if it settles the stock before it comes to the rematch.
+  prove promises.does_just_that(@stock, change, stock)
+  prove promises.orders_rightly(@stock, change, stock)
 
   // Check starts from the top whenever it gets another piece.
   check_place = if stock.aside_pieces().size > @stock.aside_pieces().size {

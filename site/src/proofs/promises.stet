@@ -1,7 +1,18 @@
 part of promises
 
+// The rules about a change follow from the whole story.
+pub proof fn rules_follow(before: Yard, change: Change, after: Yard) {
+  require is_acceptable(before, change) and is_right_outcome(before.stock, change, after)
+  claim keeps_fitted(before.stock, change, after.stock)
+  claim keeps_rejections(before.stock, change, after.stock)
+  claim invents_no_answer(before.stock, change, after.stock)
+  claim sets_aside_rightly(before.stock, change, after.stock)
+
+  aside_follows(before, change, after.stock)
+}
+
 // Which pieces are aside follows from what becomes of the misses, and of those set aside by hand.
-pub proof fn aside_follows(before: Yard, change: Change, after: Stock) {
+proof fn aside_follows(before: Yard, change: Change, after: Stock) {
   require is_acceptable(before, change) and does_just_that(before.stock, change, after)
   require after.misses == misses_after(before.stock, change)
   require after.aside_by_hand == by_hand_after(before.stock, change)
