@@ -1,6 +1,6 @@
 import random
 import test_tabs { BrowserTab, css, open_tab, wait }
-import ./steps { enter, go_to, instruction, news, open_sample, open_saved, press, rows }
+import ./steps { enter, go_to, instruction, news, open_sample, open_saved, press, press_all, rows }
 
 with test_tabs
 
@@ -13,7 +13,7 @@ test "a first visit has a welcome, and nothing to undo" {
 
 test "an afternoon ends with shipping, which keeps the leftovers for tomorrow" {
   tab = open_sample()
-  for _ in 0..13 { press(tab, "Fits") }
+  press(tab, "Fits", times: 13)
   expect tab.is_visible("3 tanks still need a lid.")
   press(tab, "Ship fitted pairs")
   press(tab, "Not yet")
@@ -77,7 +77,7 @@ test "an older save opens with its pairings, its rejections and Undo, and with n
   expect tab.is_visible("0 aside") and instruction(tab) == "Put black lid 11 on black tank 3"
   press(tab, "Doesn't Fit")
   expect figures(tab) == "3 | 1 | 0.5–3.0 mm | 0 to try | 0 aside | 0 fitted | 3 tanks"
-  for _ in 0..2 { press(tab, "Undo") }
+  press(tab, "Undo", times: 2)
   expect instruction(tab) == "Put black lid 11 on black tank 2"
 }
 
@@ -104,14 +104,14 @@ test "a save with an order, misses and a place on Check opens as it was, with it
   expect instruction(tab) == "Measure black lid 11" and tab.is_visible("Didn't fit tank 2.")
   go_to(tab, "Tanks")
   expect rows(tab) == ["2 Black On order 450.5 None", "1 Black 450.0 Aside"]
-  for _ in 0..3 { press(tab, "Undo") }
+  press(tab, "Undo", times: 3)
   expect rows(tab) == ["2 Black On order 450.5 Lid 11", "1 Black 450.0 None"]
 }
 
 test "he can work on when the tablet's storage is full" {
   tab = open_sample()
   tab.set_storage_full(true)
-  for _ in 0..2 { press(tab, "Fits") }
+  press(tab, "Fits", times: 2)
   expect tab.is_visible("2 of 13 fitted") and tab.screen().contains("saved")
 }
 
@@ -161,7 +161,7 @@ test "whatever he does, the page warns him just while it shows something that a 
     tab.set_storage_full(rng.below(3) > 0)
     for either in [tab, twin] {
       go_to(either, screen)
-      for button in buttons { press(either, button) }
+      press_all(either, buttons)
     }
 
     // The twin's storage always has room.
@@ -187,7 +187,7 @@ test "his answers hold once entering the pieces has filled the logbook" {
   }
 
   go_to(tab, "Match")
-  for answer in ["Fits", "Doesn't Fit", "Fits", "Doesn't Fit"] { press(tab, answer) }
+  press_all(tab, ["Fits", "Doesn't Fit", "Fits", "Doesn't Fit"])
   tab.reload()
   expect figures(tab) == "25 | 25 | 0.5–3.0 mm | 21 to try | 0 aside | 2 fitted | 2 tanks"
   press(tab, "Undo")
@@ -199,7 +199,7 @@ test "his answers hold once entering the pieces has filled the logbook" {
 fn answer_unheard(tab: BrowserTab, answers: [Str]) {
   other = open_tab("/", browser: "other")
   press(other, "Try the sample yard")
-  for answer in answers { press(other, answer) }
+  press_all(other, answers)
   tab.store(:unsent, "yard", other.stored(:unsent, "yard"), is_heard: false)
 }
 
@@ -249,13 +249,13 @@ test "no button changes a yard that its tab hasn't shown" {
     ("Pairs", ["Ship fitted pairs", "Ship"]),
   ]
 
-  (screen, buttons) = ways[each(0..13)]
+  (screen, buttons) = each(ways)
   tab = open_sample()
   press(tab, "Fits")
   go_to(tab, screen)
   answer_unheard(tab, ["Fits", "Skip", "Fits"])
   newest = tab.stored(:unsent, "yard")
-  for button in buttons { press(tab, button) }
+  press_all(tab, buttons)
   expect tab.stored(:unsent, "yard") == newest and news(tab) == "Lid 23 fits tank 3."
   expect tab.is_visible("The yard was changed in another tab. Please look again.")
 }
@@ -264,10 +264,10 @@ test "no button on Check changes a yard that its tab hasn't shown" {
   set_time_limit(120s)
   ways: List<List<Str>> = [["Same size"], ["9", "Save"], ["Scrap", "Scrap it"]]
   tab = open_sample()
-  for button in ["Set tank aside", "Check 1 aside"] { press(tab, button) }
+  press_all(tab, ["Set tank aside", "Check 1 aside"])
   answer_unheard(tab, ["Set tank aside", "Fits"])
   newest = tab.stored(:unsent, "yard")
-  for button in ways[each(0..3)] { press(tab, button) }
+  press_all(tab, each(ways))
   expect tab.stored(:unsent, "yard") == newest and news(tab) == "Lid 26 fits tank 2."
   expect tab.is_visible("The yard was changed in another tab. Please look again.")
 }

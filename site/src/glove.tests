@@ -1,6 +1,6 @@
 import random
 import test_tabs { BrowserTab, css, wait }
-import ./steps { go_to, instruction, news, open_sample, open_yard, press }
+import ./steps { go_to, instruction, news, open_sample, open_yard, press, press_all }
 
 with test_tabs
 
@@ -76,7 +76,7 @@ const guards = [
 
 test "under each guard, it's when a press lands that decides, and not when it lifts" {
   set_time_limit(120s)
-  which = each(0..14)
+  which = each(0..guards.size)
   guard = guards[which]
   var rng = random.new(u64(which))
   tab = open_yard([450.0, 460.0, 470.0], [449.0, 459.0, 469.0])
@@ -106,7 +106,7 @@ fn tap_first(tab: BrowserTab, saved: Str?, guard: Guard) {
   tab.store(:unsent, "yard", saved)
   tab.reload()
   wait(1s)
-  for button in guard.before { press(tab, button) }
+  press_all(tab, guard.before)
   hold(tab, guard.first, 0ms)
 }
 
@@ -131,7 +131,7 @@ test "a keyboard's second Enter is ignored within a guard time too" {
 
 test "Same size doesn't hold up the next size's first figure, nor a refused Save Same size" {
   tab = open_sample()
-  for button in ["Set tank aside", "Set tank aside", "Check 2 aside"] { press(tab, button) }
+  press_all(tab, ["Set tank aside", "Set tank aside", "Check 2 aside"])
   for button in ["Same size", "4"] { hold(tab, button, 0ms) }
   expect instruction(tab) == "Measure black tank 2" and tab.value("Opening now, mm") == "4"
   press(tab, "Clear")

@@ -8,7 +8,7 @@ test "on a tablet or a phone, the answers and the pad are in sight, and nothing 
   set_time_limit(120s)
   tab = open_sample()
   tab.set_storage_full(each(false, true))
-  for _ in 0..2 { press(tab, "Doesn't Fit") }
+  press(tab, "Doesn't Fit", times: 2)
   for (width, height) in [(1024, 768), (768, 1024), (1024, 600), (390, 800)] {
     tab.resize(width, height)
     for screen in ["Tanks", "Clearance", "Check", "Pairs", "Left over", "Match"] {
@@ -127,9 +127,9 @@ test "a glove that lands twice on Start an empty yard doesn't type on the pad th
 
 test "a glove that lands twice on Take apart parts one pair" {
   tab = open_sample()
-  for _ in 0..2 { press(tab, "Fits") }
+  press(tab, "Fits", times: 2)
   go_to(tab, "Pairs")
-  for _ in 0..2 { press(tab, "State") }
+  press(tab, "State", times: 2)
   tab.point_at("Take apart tank 1", 30.0, 30.0)
   land(tab, times: 2)
   expect tab.texts(css("h1")) == ["13 pairs, 1 fitted"]

@@ -11,7 +11,7 @@ test "a lid from either end of the range rescues each of the sample's leftover t
   expect leftovers(yard, :tank).map(tank => tank.number) == [6, 11, 15]
   expect leftovers(yard, :lid).map(lid => lid.number) == [33, 34, 36]
 
-  tank = leftovers(yard, :tank)[each(0..3)]
+  tank = each(leftovers(yard, :tank))
   range = rescue(tank, usual_clearance) else panic("it can be rescued")
   yard.apply(:add(:lid, Piece {
     number: 99,

@@ -1,11 +1,11 @@
 // Tanks on order, from the pencil to the screens that show them.
 import test_tabs { BrowserTab, css }
-import ./steps { enter, go_to, key_in, news, open_sample, open_yard, press, rows, toggle_order }
+import ./steps {
+  enter, go_to, key_in, news, open_sample, open_three_tanks_one_lid, open_yard, press, press_all,
+  rows, toggle_order,
+}
 
 with test_tabs
-
-// Any of the three tanks could have the one lid, which fits tank 1 best.
-fn open_short_yard() -> BrowserTab { open_yard([450.0, 450.5, 451.0], [449.0]) }
 
 fn listed(tab: BrowserTab, screen: Str) -> List<Text> {
   go_to(tab, screen)
@@ -50,7 +50,7 @@ test "the cards of tanks on order go by number, whichever order came first" {
 }
 
 test "the evenest fit chooses among tanks on order, and the instruction says when one is" {
-  tab = open_short_yard()
+  tab = open_three_tanks_one_lid()
   toggle_order(tab, 3)
   expect told(tab) == "Put black lid 11 on black tank 3 On order"
   toggle_order(tab, 2)
@@ -69,7 +69,7 @@ test "a tank on order waits its turn among the instructions" {
 }
 
 test "an order stays through a correction, and goes when the tank is removed" {
-  tab = open_short_yard()
+  tab = open_three_tanks_one_lid()
   toggle_order(tab, 3)
   press(tab, "Change tank 3")
   enter(tab, "30", "451.5")
@@ -77,24 +77,20 @@ test "an order stays through a correction, and goes when the tank is removed" {
   expect listed(tab, "Pairs") == ["30 11 2.5 To try Try now"]
 
   go_to(tab, "Tanks")
-  for button in ["Change tank 30", "Remove"] { press(tab, button) }
+  press_all(tab, ["Change tank 30", "Remove"])
   enter(tab, "30", "451.5")
   expect rows(tab)[0] == "30 Black 451.5 None"
   expect told(tab) == "Put black lid 11 on black tank 1"
 }
 
 test "an order stays when a pair is fitted and taken apart, and goes when it's shipped" {
-  tab = open_short_yard()
+  tab = open_three_tanks_one_lid()
   toggle_order(tab, 3)
-  for button in ["Match 1 to try", "Fits", "Pairs 1 fitted", "Take apart tank 3"] {
-    press(tab, button)
-  }
+  press_all(tab, ["Match 1 to try", "Fits", "Pairs 1 fitted", "Take apart tank 3"])
 
   expect listed(tab, "Tanks")[0] == "3 Black On order 451.0 Lid 11"
 
-  for button in ["Match 1 to try", "Fits", "Ship fitted pairs", "Ship", "Tanks 2"] {
-    press(tab, button)
-  }
+  press_all(tab, ["Match 1 to try", "Fits", "Ship fitted pairs", "Ship", "Tanks 2"])
 
   enter(tab, "3", "451")
   go_to(tab, "Lids")
@@ -105,8 +101,8 @@ test "an order stays when a pair is fitted and taken apart, and goes when it's s
 }
 
 test "a tank that's fitted or aside can be put on order, and stays as it is" {
-  tab = open_short_yard()
-  for button in ["Set tank aside", "Fits"] { press(tab, button) }
+  tab = open_three_tanks_one_lid()
+  press_all(tab, ["Set tank aside", "Fits"])
   for tank in 1..=3 { toggle_order(tab, tank) }
   expect rows(tab) == [
     "3 Black On order 451.0 None",
@@ -116,7 +112,7 @@ test "a tank that's fitted or aside can be put on order, and stays as it is" {
 }
 
 test "the pencil shows the order, and changing it keeps a half-typed correction" {
-  tab = open_short_yard()
+  tab = open_three_tanks_one_lid()
   go_to(tab, "Tanks")
   press(tab, "Change tank 3")
   key_in(tab, "30")

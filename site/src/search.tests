@@ -131,7 +131,7 @@ test "the search for a ring finds fault with just the plans that could be better
   candidates = candidates_for([450.0, 451.0, 451.5], [449.5, 448.0, 449.0])
   plans = all_plans(candidates)
   orders: List<List<ChalkNumber>> = [[], [3], [2, 3]]
-  on_order = orders[each(0..3)]
+  on_order = each(orders)
   for plan in plans {
     own = grade(plan, on_order: on_order)
     expect can_be_improved(candidates, plan, on_order)

@@ -23,6 +23,12 @@ pub fn open_yard(openings: [Diameter], lids: [Diameter], on_order: [Int] = []) -
   open_saved(json.encode(book))
 }
 
+// Any of the tanks could have lid 11, which fits tank 1 best.
+pub fn open_three_tanks_one_lid() -> BrowserTab { open_yard([450.0, 450.5, 451.0], [449.0]) }
+
+// Tank 1 could have any of the lids, and lid 11 fits it best.
+pub fn open_one_tank_three_lids() -> BrowserTab { open_yard([450.0], [449.0, 448.5, 448.0]) }
+
 pub fn open_saved(book: Str) -> BrowserTab {
   tab = open_tab("/")
   tab.store(:unsent, "yard", book)
@@ -32,9 +38,15 @@ pub fn open_saved(book: Str) -> BrowserTab {
 }
 
 // Presses a button, and waits until it would take another press.
-pub fn press(tab: BrowserTab, button: Str) {
-  tab.click(button)
-  wait(1s)
+pub fn press(tab: BrowserTab, button: Str, times: Int = 1) {
+  for _ in 0..times {
+    tab.click(button)
+    wait(1s)
+  }
+}
+
+pub fn press_all(tab: BrowserTab, buttons: [Str]) {
+  for button in buttons { press(tab, button) }
 }
 
 pub fn instruction(tab: BrowserTab) -> Text { tab.texts(css(".words, .chalk")).join(" ") }
@@ -68,5 +80,5 @@ pub fn rows(tab: BrowserTab) -> List<Text> {
 // Puts a tank on order, or takes it off.
 pub fn toggle_order(tab: BrowserTab, tank: Int) {
   go_to(tab, "Tanks")
-  for button in ["Change tank {tank}", "On order", "Close"] { press(tab, button) }
+  press_all(tab, ["Change tank {tank}", "On order", "Close"])
 }

@@ -1,28 +1,24 @@
 import test_tabs { BrowserTab, css, open_tab, wait }
-import ../steps { enter, go_to, instruction, key_in, news, open_sample, open_yard, press, rows }
+import ../steps {
+  enter, go_to, instruction, key_in, news, open_one_tank_three_lids, open_sample,
+  open_three_tanks_one_lid, open_yard, press, press_all, rows,
+}
 
 with test_tabs
-
-fn yard_a() -> BrowserTab { open_yard([450.0, 450.5, 451.0], [449.0]) }
-fn yard_b() -> BrowserTab { open_yard([450.0], [449.0, 448.5, 448.0]) }
-
-fn miss_twice(tab: BrowserTab) {
-  for _ in 0..2 { press(tab, "Doesn't Fit") }
-}
 
 fn card(tab: BrowserTab) -> Text { tab.texts(css(".instruction p")).join(" ") }
 
 // Green tank 1 and black lid 26 are aside.
 fn open_two_aside() -> BrowserTab {
   tab = open_sample()
-  for button in ["Doesn't Fit", "Set tank aside", "Set lid aside"] { press(tab, button) }
+  press_all(tab, ["Doesn't Fit", "Set tank aside", "Set lid aside"])
   go_to(tab, "Check")
   tab
 }
 
 test "a second miss sets a tank aside, and Undo takes back just that miss, even after a reload" {
   tab = open_sample()
-  miss_twice(tab)
+  press(tab, "Doesn't Fit", times: 2)
   expect tab.is_visible("12 to try") and instruction(tab) == "Put black lid 26 on black tank 2"
   go_to(tab, "Left over")
   expect tab.texts(css(".tanks h2")) == ["Tank 6", "Tank 11", "Tank 15"]
@@ -37,30 +33,30 @@ test "a second miss sets a tank aside, and Undo takes back just that miss, even 
 }
 
 test "Same size brings a lid back with its rejections, and with no misses" {
-  tab = yard_a()
-  miss_twice(tab)
+  tab = open_three_tanks_one_lid()
+  press(tab, "Doesn't Fit", times: 2)
   expect instruction(tab) == "" and tab.is_visible("1 piece is set aside.")
   go_to(tab, "Left over")
   expect tab.texts(css("h2")) == ["Tank 1", "Tank 2", "Tank 3", "1 piece is set aside"]
-  for button in ["Check 1 aside", "Same size", "Go to Match"] { press(tab, button) }
+  press_all(tab, ["Check 1 aside", "Same size", "Go to Match"])
   expect instruction(tab) == "Put black lid 11 on black tank 3"
   press(tab, "Doesn't Fit")
   expect tab.is_visible("0 aside") and tab.is_visible("There are no pairs to try")
 }
 
 test "a lid that's renumbered while it's aside comes back under its new number" {
-  tab = yard_b()
+  tab = open_one_tank_three_lids()
   press(tab, "Set lid aside")
   expect instruction(tab) == "Put black lid 12 on black tank 1"
-  for button in ["Lids 3", "Change lid 11"] { press(tab, button) }
+  press_all(tab, ["Lids 3", "Change lid 11"])
   enter(tab, "21", "")
-  for button in ["Check 1 aside", "Same size", "Go to Match"] { press(tab, button) }
+  press_all(tab, ["Check 1 aside", "Same size", "Go to Match"])
   expect instruction(tab) == "Put black lid 21 on black tank 1"
 }
 
 test "a fitted piece can't go aside, and a snugger lid that comes back doesn't part its pair" {
-  tab = yard_b()
-  for button in ["Set lid aside", "Fits"] { press(tab, button) }
+  tab = open_one_tank_three_lids()
+  press_all(tab, ["Set lid aside", "Fits"])
   for (screen, pencil) in [("Tanks", "Change tank 1"), ("Lids", "Change lid 12")] {
     go_to(tab, screen)
     press(tab, pencil)
@@ -68,7 +64,7 @@ test "a fitted piece can't go aside, and a snugger lid that comes back doesn't p
     press(tab, "Close")
   }
 
-  for button in ["Check 1 aside", "Same size", "Tanks 1"] { press(tab, button) }
+  press_all(tab, ["Check 1 aside", "Same size", "Tanks 1"])
   expect rows(tab) == ["1 Black 450.0 Lid 12 ✓"]
   go_to(tab, "Left over")
   expect tab.texts(css(".lids strong")) == ["Lid 11", "Lid 13"]
@@ -76,20 +72,20 @@ test "a fitted piece can't go aside, and a snugger lid that comes back doesn't p
 
 test "a miss with a tank that has shipped still counts" {
   tab = open_yard([450.0, 451.5, 452.0], [449.0])
-  for button in ["Doesn't Fit", "Lids 1"] { press(tab, button) }
+  press_all(tab, ["Doesn't Fit", "Lids 1"])
   enter(tab, "12", "447.5")
   go_to(tab, "Match")
   expect instruction(tab) == "Put black lid 12 on black tank 1"
-  for button in ["Fits", "Pairs 1 fitted", "Ship fitted pairs", "Ship"] { press(tab, button) }
+  press_all(tab, ["Fits", "Pairs 1 fitted", "Ship fitted pairs", "Ship"])
   go_to(tab, "Match")
-  for button in ["Doesn't Fit", "Go to Check"] { press(tab, button) }
+  press_all(tab, ["Doesn't Fit", "Go to Check"])
   expect card(tab)
     == "Measure black lid 11 Entered as 449.0 mm. Didn't fit tanks 1 (shipped) and 2."
 }
 
 test "a size that's blank or has no point is refused, and a new one brings the piece back" {
-  tab = yard_a()
-  miss_twice(tab)
+  tab = open_three_tanks_one_lid()
+  press(tab, "Doesn't Fit", times: 2)
   go_to(tab, "Check")
   saved = tab.stored(:unsent, "yard")
   key_in(tab, "")
@@ -107,16 +103,16 @@ test "a size that's blank or has no point is refused, and a new one brings the p
 }
 
 test "removing a lid brings its partner back, and Scrap removes a piece after a yes" {
-  tab = yard_b()
-  miss_twice(tab)
+  tab = open_one_tank_three_lids()
+  press(tab, "Doesn't Fit", times: 2)
   go_to(tab, "Lids")
-  for button in ["Change lid 11", "Remove"] { press(tab, button) }
+  press_all(tab, ["Change lid 11", "Remove"])
   expect news(tab) == "Removed lid 11. Tank 1 is back."
   go_to(tab, "Match")
   expect instruction(tab) == "Put black lid 13 on black tank 1"
   press(tab, "Doesn't Fit")
   go_to(tab, "Check")
-  for button in ["Scrap", "Keep it"] { press(tab, button) }
+  press_all(tab, ["Scrap", "Keep it"])
   expect card(tab) == "Measure black tank 1 Entered as 450.0 mm. Didn't fit lids 12 and 13."
   press(tab, "Scrap")
   expect tab.is_visible("Scrap black tank 1?")
@@ -125,10 +121,10 @@ test "removing a lid brings its partner back, and Scrap removes a piece after a 
 }
 
 test "keying in the old size is Same size, and only a new size clears a partner" {
-  tab = yard_b()
-  miss_twice(tab)
+  tab = open_one_tank_three_lids()
+  press(tab, "Doesn't Fit", times: 2)
   go_to(tab, "Lids")
-  for button in ["Change lid 11", "Set aside", "Check 2 aside", "Skip"] { press(tab, button) }
+  press_all(tab, ["Change lid 11", "Set aside", "Check 2 aside", "Skip"])
   (size, said) = each(
     ("449", "Lid 11 is back, at the same size."),
     ("449.1", "Changed lid 11. It's back, at 449.1 mm. Tank 1 is back."),
@@ -141,7 +137,7 @@ test "Skip drops a half-typed size, survives a reload, and isn't a step of Undo"
   tab = open_two_aside()
   expect tab.texts(css("h1")) == ["2 pieces are set aside"]
   expect card(tab) == "Measure green tank 1 Entered as 455.0 mm. Didn't fit lid 24."
-  for button in ["4", "Skip"] { press(tab, button) }
+  press_all(tab, ["4", "Skip"])
   expect tab.value("Size now, mm") == ""
   tab.reload()
   go_to(tab, "Check")
@@ -165,7 +161,7 @@ test "a glove that lands twice on Same size, even far apart, brings back one pie
 test "a piece that another tab brings back isn't scrapped on the strength of an earlier question" {
   (first, second) = (open_two_aside(), open_tab("/"))
   press(first, "Scrap")
-  for button in ["Check 2 aside", "Same size"] { press(second, button) }
+  press_all(second, ["Check 2 aside", "Same size"])
   press(first, "Scrap it")
   expect first.is_visible("The yard was changed in another tab. Please look again.")
   expect first.is_visible("Tanks 16")

@@ -1,7 +1,9 @@
 import random
 import test_tabs { BrowserTab, css, open_tab }
 import ../pieces { Color }
-import ../steps { enter, go_to, instruction, key_in, news, open_sample, open_yard, press, rows }
+import ../steps {
+  enter, go_to, instruction, key_in, news, open_sample, open_yard, press, press_all, rows,
+}
 
 with test_tabs
 
@@ -68,7 +70,7 @@ test "whatever he does between two lids, the second follows on from the first" {
   ]
 
   for i, errand in errands {
-    for button in errand { press(tab, button) }
+    press_all(tab, errand)
     if i % 2 == 1 { tab.reload() }
     go_to(tab, "Lids")
     enter(tab, "", "9")
@@ -98,7 +100,7 @@ test "wherever a size is keyed, 1200.55 is refused, and the longest sizes are ac
     (["Set tank aside", "Go to Check"], "1999.9"),
   ]
 
-  (buttons, size) = ways[each(0..4)]
+  (buttons, size) = each(ways)
   tab = open_yard([450.0], [449.0])
   for button in buttons {
     if button == "Next" { key_in(tab, "") } else { press(tab, button) }
@@ -180,7 +182,7 @@ test "a piece can be removed, and brought back" {
 
 test "a fitted piece has to be taken apart before it's changed" {
   tab = open_sample()
-  for _ in 0..13 { press(tab, "Fits") }
+  press(tab, "Fits", times: 13)
   go_to(tab, "Tanks")
   press(tab, "Change tank 16")
   expect tab.is_disabled("Remove") and tab.count(css("dialog .pad")) == 0
@@ -193,7 +195,7 @@ test "a fitted piece has to be taken apart before it's changed" {
 test "a piece that's set aside from its list stays aside until the pencil changes its size" {
   tab = open_yard([450.0], [449.0, 448.5])
   go_to(tab, "Lids")
-  for button in ["Change lid 11", "Set aside", "Change lid 11"] { press(tab, button) }
+  press_all(tab, ["Change lid 11", "Set aside", "Change lid 11"])
   expect tab.is_disabled("Set aside")
   enter(tab, "21", "449")
   expect rows(tab) == ["12 Black 448.5 Tank 1", "21 Black 449.0 Aside"]
@@ -229,7 +231,7 @@ test "the pad takes the latest piece's color when that's corrected or undone, or
   press(tab, "Undo")
   expect pad_color(tab) == "White"
 
-  for button in ["New yard", "Open the sample yard"] { press(tab, button) }
+  press_all(tab, ["New yard", "Open the sample yard"])
   for screen in ["Tanks", "Lids"] {
     go_to(tab, screen)
     expect pad_color(tab) == "Blue"
@@ -240,7 +242,7 @@ test "opening the sample by mistake and undoing that doesn't turn a green batch 
   tab = open_tanks()
   press(tab, "Green")
   enter(tab, "", "450")
-  for button in ["New yard", "Open the sample yard", "Undo"] { press(tab, button) }
+  press_all(tab, ["New yard", "Open the sample yard", "Undo"])
   go_to(tab, "Tanks")
   expect pad_color(tab) == "Green"
 }
@@ -279,11 +281,11 @@ test "whatever he does, in this tab or another, each pad is on the color that he
         moved.push([])
       }
       4 if listed.size > 2 => {
-        for button in [pencil, "Remove"] { press(worker, button) }
+        press_all(worker, [pencil, "Remove"])
         moved.push([])
       }
       5 if rng.below(2) == 0 => {
-        for button in ["New yard", "Open the sample yard"] { press(worker, button) }
+        press_all(worker, ["New yard", "Open the sample yard"])
         pads = Kind.all
         moved.push(pads)
       }
@@ -308,7 +310,7 @@ test "whatever he does, in this tab or another, each pad is on the color that he
 test "a lid whose number is corrected stays with its tank, after a reload and Undo too" {
   tab = open_yard([450.0], [449.0, 449.0])
   expect instruction(tab) == "Put black lid 11 on black tank 1"
-  for button in ["Lids 2", "Change lid 11"] { press(tab, button) }
+  press_all(tab, ["Lids 2", "Change lid 11"])
   enter(tab, "17", "")
   for _ in 0..2 {
     go_to(tab, "Left over")
@@ -324,9 +326,7 @@ test "a lid whose number is corrected stays with its tank, after a reload and Un
 
 test "a tank whose number is corrected keeps its lid" {
   tab = open_yard([450.0, 450.0], [449.0])
-  for button in ["Set tank aside", "Check 1 aside", "Same size", "Tanks 2", "Change tank 2"] {
-    press(tab, button)
-  }
+  press_all(tab, ["Set tank aside", "Check 1 aside", "Same size", "Tanks 2", "Change tank 2"])
 
   enter(tab, "7", "")
   go_to(tab, "Match")
@@ -353,7 +353,7 @@ test "a reload drops a half-typed tank, and the color that he picked for it" {
   enter(tab, "1", "450")
   press(tab, "White")
   key_in(tab, "42")
-  for key in ["4", "5"] { press(tab, key) }
+  press_all(tab, ["4", "5"])
   expect tab.value("Tank number") == "42" and tab.value("Opening, mm") == "45"
   tab.reload()
   go_to(tab, "Tanks")
@@ -380,7 +380,7 @@ test "the pad goes back to blue each time that the sample opens, even over itsel
   tab = open_sample()
   for _ in 0..3 {
     go_to(tab, "Tanks")
-    for button in ["White", "New yard", "Open the sample yard", "Tanks 16"] { press(tab, button) }
+    press_all(tab, ["White", "New yard", "Open the sample yard", "Tanks 16"])
     expect pad_color(tab) == "Blue"
   }
 }

@@ -1,6 +1,6 @@
 import test_tabs { css, open_tab }
 import ../pieces { Diameter }
-import ../steps { enter, go_to, open_sample, open_yard, press }
+import ../steps { enter, go_to, open_one_tank_three_lids, open_sample, open_yard, press }
 
 with test_tabs
 
@@ -43,7 +43,7 @@ test "entering the lid that's asked for rescues the tank, but one a tenth bigger
 
 test "a tank whose lids were all rejected says so" {
   tab = open_sample()
-  for _ in 0..12 { press(tab, "Skip") }
+  press(tab, "Skip", times: 12)
   press(tab, "Doesn't Fit")
   go_to(tab, "Left over")
   expect tab.is_visible("Spare lid 29 measures right, but didn't fit.")
@@ -101,8 +101,8 @@ test "a tank's card says so if a tank on order might get its largest sizes, or a
 }
 
 test "a tank that's aside is listed apart, with no rescue card, and isn't said to have a lid" {
-  tab = open_yard([450.0], [449.0, 448.5, 448.0])
-  for _ in 0..2 { press(tab, "Doesn't Fit") }
+  tab = open_one_tank_three_lids()
+  press(tab, "Doesn't Fit", times: 2)
   go_to(tab, "Left over")
   expect tab.texts(css("h1, h2"))
     == ["1 tank needs checking", "3 spare lids", "1 piece is set aside"]

@@ -1,5 +1,5 @@
 import test_tabs { css, open_tab, wait }
-import ../steps { instruction, news, open_sample, open_yard, press }
+import ../steps { instruction, news, open_sample, open_yard, press, press_all }
 
 with test_tabs
 
@@ -30,7 +30,7 @@ test "Doesn't Fit offers another lid, and Undo brings the first back even after 
 
 test "he's told when a tank runs out of lids" {
   tab = open_sample()
-  for _ in 0..12 { press(tab, "Skip") }
+  press(tab, "Skip", times: 12)
   press(tab, "Doesn't Fit")
   expect news(tab) == "Lid 29 doesn't fit tank 16. Tank 16 is now left over."
   expect tab.is_visible("0 of 12 fitted")
@@ -38,14 +38,14 @@ test "he's told when a tank runs out of lids" {
 
 test "he's told which piece a second miss has set aside" {
   tab = open_sample()
-  for _ in 0..2 { press(tab, "Doesn't Fit") }
+  press(tab, "Doesn't Fit", times: 2)
   expect news(tab) == "Lid 28 doesn't fit tank 1. Tank 1 is set aside."
   expect tab.is_visible("0 of 12 fitted")
 }
 
 test "one answer can set both pieces aside" {
   tab = open_yard([450.0, 448.0], [449.5, 447.0])
-  for button in ["Skip", "Doesn't Fit", "Doesn't Fit", "Doesn't Fit"] { press(tab, button) }
+  press_all(tab, ["Skip", "Doesn't Fit", "Doesn't Fit", "Doesn't Fit"])
   expect news(tab) == "Lid 12 doesn't fit tank 1. Both are set aside."
 }
 
@@ -62,7 +62,7 @@ test "a glove that lands twice gives one answer, or takes back one" {
 test "a skipped pair comes back last, and then the yard is finished" {
   tab = open_sample()
   tab.click("Skip")
-  for _ in 0..12 { press(tab, "Fits") }
+  press(tab, "Fits", times: 12)
   expect instruction(tab) == "Put green lid 24 on green tank 1" and tab.is_disabled("Skip")
   press(tab, "Fits")
   expect tab.texts(css("h1")) == ["13 tanks ready to go"]
@@ -80,7 +80,7 @@ test "two tabs work on the same yard" {
 
 test "an answer that another tab has forestalled is refused, and isn't stamped as given" {
   (tab, other) = (open_sample(), open_tab("/", browser: "other"))
-  for button in ["Try the sample yard", "Doesn't Fit"] { press(other, button) }
+  press_all(other, ["Try the sample yard", "Doesn't Fit"])
   tab.store(:unsent, "yard", other.stored(:unsent, "yard"), is_heard: false)
   tab.click("Fits")
   expect tab.is_visible("The yard was changed in another tab. Please look again.")

@@ -1,5 +1,5 @@
 import test_tabs { BrowserTab, css, open_tab, wait }
-import ../steps { go_to, instruction, news, open_sample, press, rows }
+import ../steps { go_to, instruction, news, open_sample, press, press_all, rows }
 
 with test_tabs
 
@@ -62,7 +62,7 @@ test "the map puts the pieces in order of size, and joins the right ones" {
 
 test "the map labels a piece that's aside, and not as left over" {
   tab = open_sample()
-  for button in ["Doesn't Fit", "Doesn't Fit", "Set lid aside"] { press(tab, button) }
+  press_all(tab, ["Doesn't Fit", "Doesn't Fit", "Set lid aside"])
   go_to(tab, "Pairs")
   expect tab.texts(css(".aside :is(.chalked, .note)")) == ["26", "aside", "1", "aside"]
   expect tab.count(css(".aside.alone")) == 0
