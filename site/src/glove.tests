@@ -1,29 +1,39 @@
+// A glove that lands twice, on every screen.
 import random
-import test_tabs { BrowserTab, css, wait }
+import test_tabs { BrowserTab, css, open_tab, wait }
 import ./steps { go_to, instruction, news, open_sample, open_yard, press, press_all }
 
 with test_tabs
 
-// Lands on a button, a little way in from its corner, and lifts after `stay`.
-fn hold(tab: BrowserTab, button: Str, stay: Duration) {
-  tab.finger_down(button, 20.0, 20.0)
+// A finger lands on a point of an element. The mouse lands where it is, on whatever is there now.
+type Landing = finger(on: Text, x: F64, y: F64) | mouse
+
+// This is a little way in from the button's corner.
+fn finger_on(button: Str) -> Landing { :finger(button, 20.0, 20.0) }
+
+// Lands, lifts after `stay`, and then waits for `pause`.
+fn land(tab: BrowserTab, landing: Landing, stay: Duration = 0ms, pause: Duration = 0ms) {
+  if landing is :finger(on, x, y) { tab.finger_down(on, x, y) } else { tab.pointer_down() }
   wait(stay)
-  tab.finger_up()
+  if landing is :mouse { tab.pointer_up() } else { tab.finger_up() }
+  wait(pause)
+}
+
+fn land_in_a_hurry(tab: BrowserTab, times: Int) {
+  for _ in 0..times { land(tab, :mouse, pause: 100ms) }
+  wait(1s)
 }
 
 fn tap_and_rest(tab: BrowserTab, button: Str, after: Duration, stay: Duration) {
-  hold(tab, button, 0ms)
-  wait(after)
-  hold(tab, button, stay)
-  wait(1s)
+  land(tab, finger_on(button), pause: after)
+  land(tab, finger_on(button), stay: stay, pause: 1s)
 }
 
 test "a glove that lands again and rests gives one answer or takes back one, and a slow press counts" {
   tab = open_sample()
   tap_and_rest(tab, "Fits", 400ms, 400ms)
   expect news(tab) == "Lid 24 fits tank 1." and tab.is_visible("1 fitted")
-  hold(tab, "Fits", 400ms)
-  wait(1s)
+  land(tab, finger_on("Fits"), stay: 400ms, pause: 1s)
   expect news(tab) == "Lid 26 fits tank 2."
   tap_and_rest(tab, "Undo", 150ms, 250ms)
   expect news(tab) == "Undone: Lid 26 fits tank 2." and tab.is_visible("1 fitted")
@@ -94,10 +104,8 @@ test "under each guard, it's when a press lands that decides, and not when it li
   for lands in [rng.below(guard.time - 10), guard.time - 10, guard.time + 10] {
     tap_first(tab, saved, guard)
     wait(Duration.from_ms(lands))
-    tab.finger_down(css(".page"), x, y)
-    wait(Duration.from_ms(guard.time + rng.below(2000)))
-    tab.finger_up()
-    wait(1s)
+    stay = Duration.from_ms(guard.time + rng.below(2000))
+    land(tab, :finger(css(".page"), x, y), stay: stay, pause: 1s)
     expect (tab.screen() == after_one) == (lands < guard.time)
   }
 }
@@ -107,7 +115,7 @@ fn tap_first(tab: BrowserTab, saved: Str?, guard: Guard) {
   tab.reload()
   wait(1s)
   press_all(tab, guard.before)
-  hold(tab, guard.first, 0ms)
+  land(tab, finger_on(guard.first))
 }
 
 fn press_enter_twice(tab: BrowserTab, apart: Duration) {
@@ -129,12 +137,119 @@ test "a keyboard's second Enter is ignored within a guard time too" {
   expect tab.is_visible("2 of 13 fitted")
 }
 
-test "Same size doesn't hold up the next size's first figure, nor a refused Save Same size" {
+test "Check's guard doesn't hold up typing, and a refused size doesn't raise it" {
   tab = open_sample()
   press_all(tab, ["Set tank aside", "Set tank aside", "Check 2 aside"])
-  for button in ["Same size", "4"] { hold(tab, button, 0ms) }
+  for button in ["Same size", "4"] { land(tab, finger_on(button)) }
   expect instruction(tab) == "Measure black tank 2" and tab.value("Opening now, mm") == "4"
   press(tab, "Clear")
-  for button in ["Save", "Same size"] { hold(tab, button, 0ms) }
+  for button in ["Save", "Same size"] { land(tab, finger_on(button)) }
   expect tab.is_visible("Nothing is set aside")
+}
+
+test "a glove that lands twice gives one answer, or takes back one" {
+  tab = open_sample()
+  tab.click("Fits")
+  wait(200ms)
+  press(tab, each("Fits", "Doesn't Fit"))
+  expect instruction(tab) == "Put black lid 26 on black tank 2"
+  tab.double_click("Undo")
+  expect instruction(tab) == "Put green lid 24 on green tank 1"
+}
+
+test "a pair that he has just answered, or not yet seen, isn't set aside" {
+  tab = open_sample()
+  tab.click("Doesn't Fit")
+  expect tab.is_disabled("Set lid aside") and tab.is_disabled("Set tank aside")
+  wait(1s)
+  tab.click("Set tank aside")
+  press(tab, "Set lid aside")
+  expect news(tab) == "Set tank 1 aside."
+}
+
+test "a second landing doesn't answer for the pair that Try now brings up" {
+  tab = open_sample()
+  go_to(tab, "Pairs")
+  tab.click("Try now: tank 4")
+  press(tab, "Fits")
+  expect instruction(tab) == "Put green lid 31 on green tank 4"
+}
+
+test "a glove that lands twice on Same size, even far apart, brings back one piece" {
+  tab = open_sample()
+  press_all(tab, ["Doesn't Fit", "Set tank aside", "Set lid aside", "Check 2 aside"])
+  for x in [10.0, 100.0] {
+    tab.point_at("Same size", x, 30.0)
+    land(tab, :mouse, pause: 100ms)
+  }
+
+  expect instruction(tab) == "Measure black lid 26"
+}
+
+test "a glove that lands twice on a limit is one step of Undo" {
+  tab = open_sample()
+  go_to(tab, "Clearance")
+  tab.double_click("Up to 3.5 mm 14 pairs")
+  expect news(tab) == "Set the clearance to 0.5–3.5 mm." and tab.is_visible("14 to try")
+  press(tab, "Undo")
+  expect tab.texts(css("[aria-pressed=true] .limit")) == ["Up to 3.0 mm"]
+}
+
+test "a glove that lands twice on Start an empty yard doesn't type on the pad that comes up" {
+  tab = open_sample()
+  tab.resize(768, 1024)
+  press(tab, "New yard")
+  tab.point_at("Start an empty yard", 300.0, 30.0)
+  land_in_a_hurry(tab, times: 2)
+  expect tab.value("Tank number") == ""
+}
+
+test "a glove that lands twice on Take apart parts one pair" {
+  tab = open_sample()
+  press(tab, "Fits", times: 2)
+  go_to(tab, "Pairs")
+  press(tab, "State", times: 2)
+  tab.point_at("Take apart tank 1", 30.0, 30.0)
+  land_in_a_hurry(tab, times: 2)
+  expect tab.texts(css("h1")) == ["13 pairs, 1 fitted"]
+}
+
+test "on every screen, a glove that lands twice does just what one landing does" {
+  set_time_limit(120s)
+  (steady, shaky) = (open_tab("/", browser: "steady"), open_tab("/", browser: "shaky"))
+  for tab in [steady, shaky] { tab.resize(768, 1024) }
+  tour = """
+    Try the sample yard, Skip, Fits, Doesn't Fit, Fits, Fits, Undo
+    Pairs 2 fitted, Tank, Take apart tank 2, Ship fitted pairs, Not yet, Ship fitted pairs, Ship
+    Lids 15, Green, Next, Change lid 36, Close, Change lid 36, Next, Save, Change lid 36, Remove
+    Tanks 15, Change tank 16, On order, Close
+    Clearance 0.5–3.0 mm, Next, Save, New yard, Open the sample yard
+    Set lid aside, Set tank aside, Set lid aside, Check 3 aside, Skip, Same size, Save
+    Scrap, Keep it, Scrap, Scrap it, Same size, Go to Match, New yard, Start an empty yard
+    """
+  for button in tour.replace("\n", ", ").split_text(", ") {
+    target = if steady.count(css("dialog")) > 0 {
+      css("dialog button", text: button)
+    } else {
+      button
+    }
+
+    for (tab, times) in [(steady, 1), (shaky, 2)] {
+      tab.hover(target)
+      land_in_a_hurry(tab, times)
+    }
+
+    expect shaky.screen() == steady.screen()
+  }
+}
+
+test "a digit or Backspace can still be pressed twice in a hurry" {
+  tab = open_sample()
+  go_to(tab, "Tanks")
+  for (key, times) in [("4", 4), ("Backspace", 2)] {
+    tab.hover(key)
+    land_in_a_hurry(tab, times)
+  }
+
+  expect tab.value("Tank number") == "44"
 }

@@ -1,5 +1,5 @@
 // These run in Chromium, since they need real layout.
-import test_tabs { BrowserTab, css, open_tab, wait }
+import test_tabs { BrowserTab, css }
 import ./steps { enter, go_to, open_sample, open_yard, press }
 
 with test_tabs
@@ -114,74 +114,4 @@ fn large_parts(tab: BrowserTab, width: Int, height: Int) -> List<(F64, F64)> {
 test "pressing things at random doesn't break the page" {
   set_time_limit(120s)
   open_sample().run_random_steps(80)
-}
-
-test "a glove that lands twice on Start an empty yard doesn't type on the pad that comes up" {
-  tab = open_sample()
-  tab.resize(768, 1024)
-  press(tab, "New yard")
-  tab.point_at("Start an empty yard", 300.0, 30.0)
-  land(tab, times: 2)
-  expect tab.value("Tank number") == ""
-}
-
-test "a glove that lands twice on Take apart parts one pair" {
-  tab = open_sample()
-  press(tab, "Fits", times: 2)
-  go_to(tab, "Pairs")
-  press(tab, "State", times: 2)
-  tab.point_at("Take apart tank 1", 30.0, 30.0)
-  land(tab, times: 2)
-  expect tab.texts(css("h1")) == ["13 pairs, 1 fitted"]
-}
-
-test "on every screen, a glove that lands twice does just what one landing does" {
-  set_time_limit(120s)
-  (steady, shaky) = (open_tab("/", browser: "steady"), open_tab("/", browser: "shaky"))
-  for tab in [steady, shaky] { tab.resize(768, 1024) }
-  tour = """
-    Try the sample yard, Skip, Fits, Doesn't Fit, Fits, Fits, Undo
-    Pairs 2 fitted, Tank, Take apart tank 2, Ship fitted pairs, Not yet, Ship fitted pairs, Ship
-    Lids 15, Green, Next, Change lid 36, Close, Change lid 36, Next, Save, Change lid 36, Remove
-    Tanks 15, Change tank 16, On order, Close
-    Clearance 0.5–3.0 mm, Next, Save, New yard, Open the sample yard
-    Set lid aside, Set tank aside, Set lid aside, Check 3 aside, Skip, Same size, Save
-    Scrap, Keep it, Scrap, Scrap it, Same size, Go to Match, New yard, Start an empty yard
-    """
-  for button in tour.replace("\n", ", ").split_text(", ") {
-    target = if steady.count(css("dialog")) > 0 {
-      css("dialog button", text: button)
-    } else {
-      button
-    }
-
-    for (tab, times) in [(steady, 1), (shaky, 2)] {
-      tab.hover(target)
-      land(tab, times)
-    }
-
-    expect shaky.screen() == steady.screen()
-  }
-}
-
-test "a digit or Backspace can still be pressed twice in a hurry" {
-  tab = open_sample()
-  go_to(tab, "Tanks")
-  for (key, times) in [("4", 4), ("Backspace", 2)] {
-    tab.hover(key)
-    land(tab, times)
-  }
-
-  expect tab.value("Tank number") == "44"
-}
-
-// Presses whatever is under the pointer.
-fn land(tab: BrowserTab, times: Int) {
-  for _ in 0..times {
-    tab.pointer_down()
-    tab.pointer_up()
-    wait(100ms)
-  }
-
-  wait(1s)
 }

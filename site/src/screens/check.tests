@@ -1,8 +1,5 @@
-import test_tabs { BrowserTab, css, open_tab, wait }
-import ../steps {
-  enter, go_to, instruction, key_in, news, open_one_tank_three_lids, open_sample,
-  open_three_tanks_one_lid, open_yard, press, press_all, rows,
-}
+import test_tabs { BrowserTab, css, open_tab }
+import ../steps { enter, go_to, instruction, key_in, news, open_one_tank_three_lids, open_sample, open_three_tanks_one_lid, open_yard, press, press_all, rows }
 
 with test_tabs
 
@@ -144,18 +141,6 @@ test "Skip drops a half-typed size, survives a reload, and isn't a step of Undo"
   expect card(tab) == "Measure black lid 26 Entered as 404.1 mm."
   press(tab, "Undo")
   expect news(tab) == "Undone: Set lid 26 aside." and tab.is_disabled("Skip")
-}
-
-test "a glove that lands twice on Same size, even far apart, brings back one piece" {
-  tab = open_two_aside()
-  for x in [10.0, 100.0] {
-    tab.point_at("Same size", x, 30.0)
-    tab.pointer_down()
-    tab.pointer_up()
-    wait(100ms)
-  }
-
-  expect instruction(tab) == "Measure black lid 26"
 }
 
 test "a piece that another tab brings back isn't scrapped on the strength of an earlier question" {

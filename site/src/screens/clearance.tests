@@ -11,7 +11,7 @@ test "each limit shows the pairs that it would give, and pressing one gives them
     == ["2.0", "2.5", "3.0", "3.5", "4.0", "5.0"].map(mm => "Up to {mm} mm")
   expect tab.texts(css(".count")) == [11, 12, 13, 14, 14, 15].map(count => "{count} pairs")
   expect tab.count(css("[aria-pressed=true] progress[value='13'][max='16']")) == 1
-  tab.double_click(css(".limit", text: "Up to 3.5 mm"))
+  press(tab, css(".limit", text: "Up to 3.5 mm"))
   expect news(tab) == "Set the clearance to 0.5–3.5 mm." and tab.is_visible("14 to try")
   press(tab, "Undo")
   expect tab.texts(css("[aria-pressed=true] .limit")) == ["Up to 3.0 mm"]

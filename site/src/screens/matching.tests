@@ -49,16 +49,6 @@ test "one answer can set both pieces aside" {
   expect news(tab) == "Lid 12 doesn't fit tank 1. Both are set aside."
 }
 
-test "a glove that lands twice gives one answer, or takes back one" {
-  tab = open_sample()
-  tab.click("Fits")
-  wait(200ms)
-  press(tab, each("Fits", "Doesn't Fit"))
-  expect instruction(tab) == "Put black lid 26 on black tank 2"
-  tab.double_click("Undo")
-  expect instruction(tab) == "Put green lid 24 on green tank 1"
-}
-
 test "a skipped pair comes back last, and then the yard is finished" {
   tab = open_sample()
   tab.click("Skip")
@@ -104,14 +94,4 @@ test "either piece can be set aside from the instruction, and Undo brings it bac
   expect news(tab) == said and instruction(tab) == next
   press(tab, "Undo")
   expect instruction(tab) == "Put black lid 11 on black tank 1"
-}
-
-test "a pair that he has just answered, or not yet seen, isn't set aside" {
-  tab = open_sample()
-  tab.click("Doesn't Fit")
-  expect tab.is_disabled("Set lid aside") and tab.is_disabled("Set tank aside")
-  wait(1s)
-  tab.click("Set tank aside")
-  press(tab, "Set lid aside")
-  expect news(tab) == "Set tank 1 aside."
 }

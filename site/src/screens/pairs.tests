@@ -1,4 +1,4 @@
-import test_tabs { BrowserTab, css, open_tab, wait }
+import test_tabs { BrowserTab, css, open_tab }
 import ../steps { go_to, instruction, news, open_sample, press, press_all, rows }
 
 with test_tabs
@@ -16,12 +16,10 @@ test "the pairs are listed by tank, with their gaps" {
   expect rows(tab)[1] == "2 26 1.3 To try Try now" and news(tab) == "Took lid 26 off tank 2."
 }
 
-test "Try now brings a pair up, and a second landing of the glove doesn't answer it" {
+test "Try now brings a pair up, and it stays up after a reload" {
   tab = open_sample()
   go_to(tab, "Pairs")
-  tab.click("Try now: tank 4")
-  tab.click("Fits")
-  wait(1s)
+  press(tab, "Try now: tank 4")
   expect instruction(tab) == "Put green lid 31 on green tank 4"
   tab.reload()
   expect instruction(tab) == "Put green lid 31 on green tank 4"
