@@ -1,7 +1,9 @@
 // A glove that lands twice, on every screen.
 import random
 import test_tabs { BrowserTab, css, open_tab, wait }
-import ./steps { go_to, instruction, news, open_sample, open_yard, press, press_all }
+import ./steps {
+  go_to, instruction, news, open_sample, open_two_aside, open_yard, press, press_all,
+}
 
 with test_tabs
 
@@ -176,8 +178,7 @@ test "a second landing doesn't answer for the pair that Try now brings up" {
 }
 
 test "a glove that lands twice on Same size, even far apart, brings back one piece" {
-  tab = open_sample()
-  press_all(tab, ["Doesn't Fit", "Set tank aside", "Set lid aside", "Check 2 aside"])
+  tab = open_two_aside()
   for x in [10.0, 100.0] {
     tab.point_at("Same size", x, 30.0)
     land(tab, :mouse, pause: 100ms)

@@ -1,6 +1,9 @@
 // Tanks on order, from the pencil to the screens that show them.
 import test_tabs { BrowserTab, css }
-import ./steps { enter, go_to, key_in, news, open_sample, open_three_tanks_one_lid, open_yard, press, press_all, rows, toggle_order }
+import ./steps {
+  enter, go_to, key_in, news, open_sample, open_three_tanks_one_lid, open_yard, press, press_all,
+  rows, toggle_order,
+}
 
 with test_tabs
 

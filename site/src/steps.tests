@@ -29,6 +29,14 @@ pub fn open_three_tanks_one_lid() -> BrowserTab { open_yard([450.0, 450.5, 451.0
 // Tank 1 could have any of the lids, and lid 11 fits it best.
 pub fn open_one_tank_three_lids() -> BrowserTab { open_yard([450.0], [449.0, 448.5, 448.0]) }
 
+// The sample on Check, with green tank 1 and black lid 26 aside.
+pub fn open_two_aside() -> BrowserTab {
+  tab = open_sample()
+  press_all(tab, ["Doesn't Fit", "Set tank aside", "Set lid aside"])
+  go_to(tab, "Check")
+  tab
+}
+
 pub fn open_saved(book: Str) -> BrowserTab {
   tab = open_tab("/")
   tab.store(:unsent, "yard", book)
@@ -51,6 +59,9 @@ pub fn press_all(tab: BrowserTab, buttons: [Str]) {
 
 pub fn instruction(tab: BrowserTab) -> Text { tab.texts(css(".words, .chalk")).join(" ") }
 pub fn news(tab: BrowserTab) -> Text { tab.texts(css(".news")).join("") }
+
+// What's written under the tabs' titles.
+pub fn figures(tab: BrowserTab) -> Text { tab.texts(css(".figure")).join(" | ") }
 
 pub fn go_to(tab: BrowserTab, screen: Str) {
   tab.click(css("[role=tab] .title", text: screen))

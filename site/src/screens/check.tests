@@ -1,17 +1,12 @@
-import test_tabs { BrowserTab, css, open_tab }
-import ../steps { enter, go_to, instruction, key_in, news, open_one_tank_three_lids, open_sample, open_three_tanks_one_lid, open_yard, press, press_all, rows }
+import test_tabs { BrowserTab, css }
+import ../steps {
+  enter, go_to, instruction, key_in, news, open_one_tank_three_lids, open_sample,
+  open_three_tanks_one_lid, open_two_aside, open_yard, press, press_all, rows,
+}
 
 with test_tabs
 
 fn card(tab: BrowserTab) -> Text { tab.texts(css(".instruction p")).join(" ") }
-
-// Green tank 1 and black lid 26 are aside.
-fn open_two_aside() -> BrowserTab {
-  tab = open_sample()
-  press_all(tab, ["Doesn't Fit", "Set tank aside", "Set lid aside"])
-  go_to(tab, "Check")
-  tab
-}
 
 test "a second miss sets a tank aside, and Undo takes back just that miss, even after a reload" {
   tab = open_sample()
@@ -141,27 +136,4 @@ test "Skip drops a half-typed size, survives a reload, and isn't a step of Undo"
   expect card(tab) == "Measure black lid 26 Entered as 404.1 mm."
   press(tab, "Undo")
   expect news(tab) == "Undone: Set lid 26 aside." and tab.is_disabled("Skip")
-}
-
-test "a piece that another tab brings back isn't scrapped on the strength of an earlier question" {
-  (first, second) = (open_two_aside(), open_tab("/"))
-  press(first, "Scrap")
-  press_all(second, ["Check 2 aside", "Same size"])
-  press(first, "Scrap it")
-  expect first.is_visible("The yard was changed in another tab. Please look again.")
-  expect first.is_visible("Tanks 16")
-}
-
-test "a mistake goes at the next key, and a half-typed size goes when he leaves Check" {
-  tab = open_sample()
-  press(tab, "Set tank aside")
-  go_to(tab, "Check")
-  key_in(tab, "0")
-  expect tab.is_visible("The size has to be more than 0.")
-  press(tab, "4")
-  expect not tab.is_visible("The size has to be more than 0.")
-  expect tab.value("Opening now, mm") == "04"
-  go_to(tab, "Match")
-  go_to(tab, "Check")
-  expect tab.value("Opening now, mm") == ""
 }

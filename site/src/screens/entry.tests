@@ -1,7 +1,9 @@
 import random
 import test_tabs { BrowserTab, css, open_tab }
 import ../pieces { Color }
-import ../steps { enter, go_to, instruction, key_in, news, open_sample, open_yard, press, press_all, rows }
+import ../steps {
+  enter, go_to, instruction, key_in, news, open_sample, open_yard, press, press_all, rows,
+}
 
 with test_tabs
 

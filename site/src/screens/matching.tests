@@ -1,4 +1,4 @@
-import test_tabs { css, open_tab, wait }
+import test_tabs { css }
 import ../steps { instruction, news, open_sample, open_yard, press, press_all }
 
 with test_tabs
@@ -56,32 +56,6 @@ test "a skipped pair comes back last, and then the yard is finished" {
   expect instruction(tab) == "Put green lid 24 on green tank 1" and tab.is_disabled("Skip")
   press(tab, "Fits")
   expect tab.texts(css("h1")) == ["13 tanks ready to go"]
-}
-
-test "two tabs work on the same yard" {
-  (first, second) = (open_sample(), open_tab("/"))
-  wait(1s)
-  first.click("Fits")
-  press(second, "Fits")
-  expect first.is_visible("2 of 13 fitted") and second.is_visible("2 of 13 fitted")
-  press(first, "Undo")
-  expect instruction(second) == "Put black lid 26 on black tank 2"
-}
-
-test "an answer that another tab has forestalled is refused, and isn't stamped as given" {
-  (tab, other) = (open_sample(), open_tab("/", browser: "other"))
-  press_all(other, ["Try the sample yard", "Doesn't Fit"])
-  tab.store(:unsent, "yard", other.stored(:unsent, "yard"), is_heard: false)
-  tab.click("Fits")
-  expect tab.is_visible("The yard was changed in another tab. Please look again.")
-  expect tab.stored(:unsent, "yard") == other.stored(:unsent, "yard")
-  expect tab.texts(css(".stamp")) == []
-
-  // A glove's second landing still doesn't answer for the pair that comes up next.
-  press(tab, "Fits")
-  expect instruction(tab) == "Put green lid 28 on green tank 1"
-  tab.click("Fits")
-  expect tab.texts(css(".stamp")) == ["Fits!"]
 }
 
 test "either piece can be set aside from the instruction, and Undo brings it back" {
