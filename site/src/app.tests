@@ -1,12 +1,29 @@
 // A day's work, from the first visit to shipping.
 import test_tabs { css, open_tab, wait }
-import ./steps { enter, figures, go_to, instruction, open_sample, press }
+import ./steps { enter, figures, go_to, instruction, open_sample, press, press_all }
 
 with test_tabs
 
 test "a first visit has a welcome, and nothing to undo" {
   tab = open_tab("/")
   expect tab.is_visible("Tank and Lid Matcher") and tab.is_disabled("Undo")
+}
+
+test "README.md's example runs as shown" {
+  tab = open_tab("/")
+  press(tab, "Enter my tanks")
+  press_all(tab, ["1", "Next", "4", "5", "0", "Add tank"])
+  enter(tab, "2", "452")
+  enter(tab, "3", "460")
+  go_to(tab, "Lids")
+  enter(tab, "11", "449.5")
+  enter(tab, "12", "447")
+  go_to(tab, "Match")
+  expect instruction(tab) == "Put black lid 12 on black tank 1"
+  press(tab, "Fits")
+  expect instruction(tab) == "Put black lid 11 on black tank 2"
+  press_all(tab, ["Fits", "See what's left over"])
+  expect tab.texts(css(".tanks h2, .rescue")) == ["Tank 3", "Needs a black lid of 457.0–459.5 mm"]
 }
 
 test "an afternoon ends with shipping, which keeps the leftovers for tomorrow" {
