@@ -254,3 +254,19 @@ test "a digit or Backspace can still be pressed twice in a hurry" {
 
   expect tab.value("Tank number") == "44"
 }
+
+test "Enter waits for answers that have just appeared, and for Check's guard" {
+  tab = open_two_aside()
+  for size in ["456", "405"] {
+    tab.type(css(".current input"), size)
+    tab.press("enter")
+  }
+
+  expect news(tab) == "Changed tank 1. It's back, at 456.0 mm."
+  tab.click(css("[role=tab] .title", text: "Match"))
+  tab.press_in("Fits", "enter")
+  expect tab.is_visible("0 fitted")
+  wait(1s)
+  tab.press_in("Fits", "enter")
+  expect tab.is_visible("1 fitted")
+}
